@@ -1,0 +1,136 @@
+// The agreed time, every cooking timer, and the timeline of prompts that they have given.
+//
+// Only this module can change those, so its claims hold whatever a scheduler asks of it.
+import ./prompts { Change, Prompt, Task, TimerId }
+
+// A waiting timer becomes held when the steps it needs are done, but it's too early to start.
+pub type Phase = waiting | held | running | expired
+
+pub data Timer { task: Task, needs: List<TimerId>, left: Duration, phase: Phase = :waiting }
+
+pub fn Timer.is_unstarted(self) -> Bool { @phase is :waiting | :held }
+pub fn Timer.is_over(self) -> Bool { @phase is :expired }
+
+spec fn tells(prompt: Prompt, id: Int, change: Change) -> Bool {
+  prompt.news is :timer(timer, told, _) and timer == id and told == change
+}
+
+spec fn times_told(timeline: [Prompt], id: Int, change: Change) -> Int {
+  timeline.count(prompt => tells(prompt, id, change))
+}
+
+// No prompt is ever changed or taken back.
+spec fn extends(timeline: [Prompt], earlier: [Prompt]) -> Bool {
+  timeline.size >= earlier.size and timeline[..earlier.size] == earlier
+}
+
+// Agreed time never runs backward in the timeline.
+spec fn is_in_order(timeline: [Prompt], now: Duration) -> Bool {
+  every i, prompt in timeline {
+    prompt.at <= now and (i == 0 or timeline[i - 1].at <= prompt.at)
+  }
+}
+
+// The cooks are told of an expiry exactly once if it has happened, and otherwise never.
+spec fn tells_each_expiry_once(timeline: [Prompt], timers: [Timer]) -> Bool {
+  every id: TimerId {
+    times_told(timeline, id, :expired)
+      == if id < timers.size and timers[id].phase is :expired { 1 } else { 0 }
+  }
+}
+
+// They're told to start a step only after they were told that each step it needs has finished.
+spec fn starts_follow_needs(timeline: [Prompt], timers: [Timer]) -> Bool {
+  every i, prompt in timeline {
+    if prompt.news is :timer(id, :started, _) {
+      id < timers.size
+        and every need in timers[id].needs { times_told(timeline[..i], need, :expired) == 1 }
+    }
+  }
+}
+
+pub type Board {
+  pub readonly now: Duration = 0s,
+  pub readonly timers: List<Timer> = [],
+  pub readonly timeline: List<Prompt> = [],
+  running: List<TimerId> = [],  // This saves each tick from visiting the whole day's timers.
+}
+  claim every method { @now >= old @now and extends(@timeline, old @timeline) }
+  claim is_in_order(@timeline, @now)
+  claim tells_each_expiry_once(@timeline, @timers)
+  claim starts_follow_needs(@timeline, @timers)
+
+  claim every id, timer in @timers {
+    every need in timer.needs { need < id }
+  }
+  claim every id in @running { id < @timers.size }
+  claim every i, id in @running { not @running[..i].has(id) }
+  claim every id, timer in @timers { @running.has(id) == (timer.phase is :running) }
+
+pub fn Board.add(edit self, take task: Task, take needs: List<TimerId>) {
+  require needs.all(need => need < @timers.size)
+  claim @now == old @now
+  claim @timers == old @timers + [Timer { task: old task, needs: old needs, left: old task.length }]
+
+  left = task.length
+  @timers.push(Timer { task, needs, left })
+}
+
+pub fn Board.can_start(self, id: TimerId) -> Bool {
+  @timers[id].is_unstarted() and @timers[id].needs.all(need => @timers[need].phase is :expired)
+}
+
+pub fn Board.start(edit self, id: TimerId) {
+  proved require id < @timers.size and @can_start(id)
+  claim @now == old @now
+
+  @timers[id].phase = :running
+  @running.push(id)
+  @timeline.push(Prompt { at: @now, news: :timer(id, :started, @timers[id].task) })
+}
+
+// Tells the cooks, once, that a step has to wait for the rest of its table.
+pub fn Board.hold(edit self, id: TimerId) {
+  claim @now == old @now
+
+  if @timers[id].phase is not :waiting { return }
+  @timers[id].phase = :held
+  @timeline.push(Prompt { at: @now, news: :timer(id, :held, @timers[id].task) })
+}
+
+pub fn Board.advance(edit self, elapsed: Duration) {
+  require elapsed >= 0s
+  claim @now == old @now + elapsed
+
+  // A running timer expires as soon as its time is used up, and no sooner. No other timer changes.
+  claim @timers.size == old @timers.size
+  claim every id, was in old @timers { @timers[id] == after(was, elapsed) }
+
+  @now += elapsed
+  for at, id in @running {
+    invariant @timers.size == old @timers.size
+    invariant every other, was in old @timers {
+      @timers[other] == if @running[..at].has(other) { after(was, elapsed) } else { was }
+    }
+
+    invariant extends(@timeline, old @timeline)
+    invariant is_in_order(@timeline, @now)
+    invariant tells_each_expiry_once(@timeline, @timers)
+    invariant starts_follow_needs(@timeline, @timers)
+
+    edit timer = @timers[id]
+    timer.left -= elapsed
+    if timer.left <= 0s {
+      timer.phase = :expired
+      @timeline.push(Prompt { at: @now, news: :timer(id, :expired, timer.task) })
+    }
+  }
+
+  @running.retain(id => @timers[id].phase is :running)
+}
+
+spec fn after(timer: Timer, elapsed: Duration) -> Timer {
+  if timer.phase is not :running { return timer }
+  phase: Phase = if elapsed >= timer.left { :expired } else { :running }
+  Timer { ..timer, left: timer.left - elapsed, phase }
+}

@@ -1,0 +1,43 @@
+// Timer 0 sears for 10s, and timer 1 then rests for 5s.
+fn steak() -> Board {
+  var board = Board {}
+  board.add(Task { table_name: "7", dish: "steak", step: "sear", length: 10s }, [])
+  board.add(Task { table_name: "7", dish: "steak", step: "rest", length: 5s }, [0])
+  board
+}
+
+fn Board.told(self) -> List<Text> {
+  @timeline.map(prompt => match prompt.news {
+    :timer(_, change, task) => "{prompt.at} {task.step} {change.name}"
+  })
+}
+
+test "a timer expires once, when its time is used up" {
+  var board = steak()
+  board.advance(3s)
+  board.start(0)
+  board.advance(9900ms)
+  expect board.told() == ["3s sear started"]
+  board.advance(100ms)
+  board.advance(1h)
+  expect board.told() == ["3s sear started", "13s sear expired"]
+}
+
+test "a step can start only after the step it needs, and only once" {
+  var board = steak()
+  expect board.can_start(0) and not board.can_start(1)
+  board.start(0)
+  expect not board.can_start(0) and not board.can_start(1)
+  board.advance(10s)
+  expect not board.can_start(0) and board.can_start(1)
+}
+
+test "a hold is announced once" {
+  var board = steak()
+  board.hold(0)
+  board.hold(0)
+  board.advance(1m)
+  board.start(0)
+  board.hold(0)
+  expect board.told() == ["0s sear held", "60s sear started"]
+}
