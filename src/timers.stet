@@ -1,7 +1,7 @@
 // The agreed time, every cooking timer, and the timeline of prompts that they have given.
 //
 // Only this module can change those, so its claims hold whatever a scheduler asks of it.
-import ./prompts { Change, Prompt, Task, TimerId }
+import ./prompts { Change, Notice, Prompt, Task, TimerId }
 
 // A waiting timer becomes held when the steps it needs are done, but it's too early to start.
 pub type Phase = waiting | held | running | expired
@@ -67,6 +67,8 @@ pub type Board {
   claim every i, id in @running { not @running[..i].has(id) }
   claim every id, timer in @timers { @running.has(id) == (timer.phase is :running) }
 
+pub fn Board.new() -> Board { Board {} }
+
 pub fn Board.add(edit self, take task: Task, take needs: List<TimerId>) {
   require needs.all(need => need < @timers.size)
   claim @now == old @now
@@ -76,12 +78,18 @@ pub fn Board.add(edit self, take task: Task, take needs: List<TimerId>) {
   @timers.push(Timer { task, needs, left })
 }
 
+pub fn Board.announce(edit self, take notice: Notice) {
+  claim @now == old @now and @timers == old @timers
+
+  @timeline.push(Prompt { at: @now, news: :notice(notice) })
+}
+
 pub fn Board.can_start(self, id: TimerId) -> Bool {
   @timers[id].is_unstarted() and @timers[id].needs.all(need => @timers[need].phase is :expired)
 }
 
 pub fn Board.start(edit self, id: TimerId) {
-  proved require id < @timers.size and @can_start(id)
+  require @can_start(id)
   claim @now == old @now
 
   @timers[id].phase = :running

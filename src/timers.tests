@@ -6,21 +6,17 @@ fn steak() -> Board {
   board
 }
 
-fn Board.told(self) -> List<Text> {
-  @timeline.map(prompt => match prompt.news {
-    :timer(_, change, task) => "{prompt.at} {task.step} {change.name}"
-  })
-}
+fn Board.told(self) -> List<Text> { @timeline.map(prompt => "{prompt.at} {prompt.wording()}") }
 
 test "a timer expires once, when its time is used up" {
   var board = steak()
   board.advance(3s)
   board.start(0)
   board.advance(9900ms)
-  expect board.told() == ["3s sear started"]
+  expect board.told() == ["3s steak: start sear"]
   board.advance(100ms)
   board.advance(1h)
-  expect board.told() == ["3s sear started", "13s sear expired"]
+  expect board.told() == ["3s steak: start sear", "13s steak: finish sear"]
 }
 
 test "a step can start only after the step it needs, and only once" {
@@ -39,5 +35,5 @@ test "a hold is announced once" {
   board.advance(1m)
   board.start(0)
   board.hold(0)
-  expect board.told() == ["0s sear held", "60s sear started"]
+  expect board.told() == ["0s steak: hold sear", "60s steak: start sear"]
 }

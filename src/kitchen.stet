@@ -1,0 +1,47 @@
+// The state that every server derives from the log, and from nothing else.
+import ./requests { Request }
+import ./ticket { Ticket }
+import ./timers { Board }
+
+pub type Elapsed = Duration where it > 0s
+
+// What the log holds.
+pub type Command = elapse(Elapsed) | request(Frozen<Request>)
+
+pub type Kitchen {
+  pub readonly board: Board = Board.new(),
+  open_tickets: Map<Text, Ticket> = Map(),
+  next_request: Size = 0,
+}
+
+pub fn Kitchen.new() -> Kitchen { Kitchen {} }
+
+pub fn Kitchen.apply(edit self, command: Command) uses nothing {
+  // Agreed time is the sum of the log's elapsed-time entries.
+  claim @board.now == match command {
+    :elapse(elapsed) => old @board.now + elapsed
+    :request(_) => old @board.now
+  }
+
+  match command {
+    :elapse(elapsed) => @board.advance(elapsed)
+    :request(request) => {
+      // A request that's sent again can be in the log twice.
+      if request.number != @next_request { return }
+      @next_request += 1
+      @carry_out(request)
+    }
+  }
+
+  @open_tickets.retain((_, open) => open.schedule(edit @board))
+}
+
+fn Kitchen.carry_out(edit self, request: Frozen<Request>) {
+  match request.action {
+    :order(recipes) => {
+      edit open = @open_tickets.get_or_insert(request.table_name, Ticket.new(request.table_name))
+      dishes = recipes.map(recipe => open.add(edit @board, recipe))
+      @board.announce(:accepted(request, dishes))
+    }
+  }
+}

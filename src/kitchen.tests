@@ -1,0 +1,137 @@
+import ./requests { Action, Recipe, Step }
+
+const steak = Recipe {
+  name: "steak",
+  steps: [Step { name: "sear", length: 4s }, Step { name: "rest", length: 3s, needs: [0] }],
+}
+
+const salad = Recipe { name: "salad", steps: [Step { name: "toss", length: 2s }] }
+
+fn Kitchen.ask(edit self, take action: Action, table_name: Str = "7") {
+  @apply(:request(Frozen.of(Request { number: @next_request, table_name, action })))
+}
+
+fn Kitchen.wait(edit self, seconds: Int) {
+  for _ in 0..seconds { @apply(:elapse(1s)) }
+}
+
+fn Kitchen.told(self) -> Text {
+  @board.timeline.map(prompt => "{prompt.at.seconds()} {prompt.wording()}").join("\n")
+}
+
+test "a quick dish is held, so that it finishes with a slow one" {
+  var kitchen = Kitchen.new()
+  kitchen.ask(:order([steak, salad]))
+  kitchen.wait(10)
+  expect kitchen.told() == """
+    0 ordered steak, salad
+    0 steak: start sear
+    0 salad: hold toss
+    4 steak: finish sear
+    4 steak: start rest
+    5 salad: start toss
+    7 steak: finish rest
+    7 salad: finish toss
+    7 serve steak, salad
+    """
+}
+
+test "a second order joins its table, and holds up what hasn't started" {
+  var kitchen = Kitchen.new()
+  kitchen.ask(:order([steak]))
+  kitchen.wait(2)
+  kitchen.ask(:order([steak]))
+  kitchen.wait(10)
+  expect kitchen.told() == """
+    0 ordered steak
+    0 steak: start sear
+    2 ordered steak/2
+    2 steak/2: start sear
+    4 steak: finish sear
+    4 steak: hold rest
+    6 steak/2: finish sear
+    6 steak: start rest
+    6 steak/2: start rest
+    9 steak: finish rest
+    9 steak/2: finish rest
+    9 serve steak, steak/2
+    """
+}
+
+test "tables don't wait for each other, and can order again" {
+  var kitchen = Kitchen.new()
+  kitchen.ask(:order([steak]), "1")
+  kitchen.ask(:order([salad]), "2")
+  kitchen.wait(3)
+  kitchen.ask(:order([salad]), "2")
+  kitchen.wait(10)
+  served = kitchen.board.timeline.filter(prompt => prompt.news is :notice(:ready(_, _)))
+  expect served.map(prompt => "{prompt.at} {prompt.table_name()} {prompt.wording()}")
+    == ["2s 2 serve salad", "5s 2 serve salad", "7s 1 serve steak"]
+}
+
+test "a request that's in the log twice is carried out once" {
+  var kitchen = Kitchen.new()
+  order: Command =
+    :request(Frozen.of(Request { number: 0, table_name: "7", action: :order([salad]) }))
+  kitchen.apply(order)
+  kitchen.apply(order)
+  kitchen.wait(2)
+  kitchen.apply(order)
+  expect kitchen.board.timers.size == 1
+}
+
+type Seconds = Int where 1 <= it <= 9
+
+// Bit n of `needs` says whether the step needs step n, if that's an earlier one.
+data StepSketch { seconds: Seconds, needs: u8 }
+type RecipeSketch = List<StepSketch> where 1 <= it.size <= 6
+type OrderSketch = List<RecipeSketch> where 1 <= it.size <= 4
+
+fn recipes_of(order: OrderSketch) -> List<Recipe> {
+  List.filled_by(order.size, d => {
+    steps = List.filled_by(order[d].size, i => {
+      var needs = List<Size>()
+      for n in 0..i {
+        if ((order[d][i].needs >> n) & 1) == 1 { needs.push(n) }
+      }
+
+      Step { name: "step{i}", length: order[d][i].seconds * 1s, needs }
+    })
+
+    Recipe { name: "dish{d}", steps }
+  })
+}
+
+// The model's time from the start of a step to the end of its dish.
+fn longest_chain(recipe: Recipe, from: Size) -> Duration {
+  var longest = 0s
+  for i, step in recipe.steps {
+    if step.needs.has(from) { longest = max(longest, longest_chain(recipe, i)) }
+  }
+
+  recipe.steps[from].length + longest
+}
+
+test "every step starts at the last moment that doesn't delay its table" (order: OrderSketch) {
+  recipes = recipes_of(order)
+  var kitchen = Kitchen.new()
+  kitchen.ask(:order(recipes))
+  kitchen.wait(60)
+
+  var end = 0s
+  for recipe in recipes {
+    for i in 0..recipe.steps.size { end = max(end, longest_chain(recipe, i)) }
+  }
+
+  told = kitchen.told().lines()
+  for recipe in recipes {
+    for i, step in recipe.steps {
+      start = end - longest_chain(recipe, i)
+      expect told.has("{start.seconds()} {recipe.name}: start {step.name}")
+      expect told.has("{(start + step.length).seconds()} {recipe.name}: finish {step.name}")
+    }
+  }
+
+  expect told.last() == "{end.seconds()} serve {recipes.map(recipe => recipe.name).join(", ")}"
+}

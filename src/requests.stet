@@ -1,0 +1,18 @@
+// What the staff can ask of the kitchen.
+
+pub type Length = Duration where it > 0s
+
+// `needs` holds the positions in the recipe of the steps that have to finish first.
+pub data Step { name: Text, length: Length, needs: List<Size> = [] }
+
+// A step can only need earlier ones, so no recipe has a cycle.
+pub data Recipe { name: Text, steps: List<Step> }
+  where steps.size > 0,
+    every i, step in steps {
+      every need in step.needs { need < i }
+    }
+
+pub type Action = order(List<Recipe>)
+
+// Requests are numbered from 0, so that one which is sent twice is carried out once.
+pub data Request { number: Size, table_name: Text, action: Action }

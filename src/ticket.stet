@@ -1,0 +1,80 @@
+// One table's dishes, and the scheduler that makes them finish together.
+//
+// A step's *lead* is how long its dish still needs from that step on. The longest lead at a table
+// is how long the table still needs, so each step is held until its own lead is the longest. No
+// start time is ever stored, and so nothing has to be planned again when an order changes.
+import ./prompts { Task, TimerId }
+import ./requests { Recipe }
+import ./timers { Board }
+
+// `following` is the length of the longest chain of steps that wait for this one.
+type Stage { id: TimerId, following: Duration }
+type Dish { name: Text, recipe_name: Text, stages: List<Stage> }
+
+pub type Ticket { table_name: Text, dishes: List<Dish> = [] }
+
+pub fn Ticket.new(take table_name: Text) -> Ticket { Ticket { table_name } }
+
+// Returns the dish's name, which is "steak" for a table's first steak and "steak/2" for its second.
+pub fn Ticket.add(edit self, edit board: Board, recipe: Recipe) -> Text {
+  claim board.now == old board.now
+
+  earlier = @dishes.count(dish => dish.recipe_name == recipe.name)
+  name = if earlier == 0 { "{recipe.name}" } else { "{recipe.name}/{earlier + 1}" }
+  first_id = board.timers.size
+  var stages = List<Stage>()
+  for i, following in time_following(recipe) {
+    step = recipe.steps[i]
+    task = Task { table_name: @table_name, dish: name, step: step.name, length: step.length }
+    board.add(task, step.needs.map(need => first_id + need))
+    stages.push(Stage { id: first_id + i, following })
+  }
+
+  @dishes.push(Dish { name, recipe_name: recipe.name, stages })
+  name
+}
+
+fn time_following(recipe: Recipe) -> List<Duration> {
+  var following = List.filled(recipe.steps.size, 0s)
+  for i, step in reverse recipe.steps {
+    for need in step.needs {
+      following[need] = max(following[need], step.length + following[i])
+    }
+  }
+
+  following
+}
+
+fn Stage.lead(self, board: Board) -> Duration { board.timers[@id].left + @following }
+
+// Returns none when every step is over.
+fn Ticket.longest_lead(self, board: Board) -> Duration? {
+  var longest: Duration? = none
+  for dish in @dishes {
+    for stage in dish.stages {
+      if not board.timers[stage.id].is_over() { longest = max(longest else 0s, stage.lead(board)) }
+    }
+  }
+
+  longest
+}
+
+// Starts the steps that are due, and holds those that could start but would finish too soon.
+// Returns false once the table has been served.
+pub fn Ticket.schedule(self, edit board: Board) -> Bool {
+  claim board.now == old board.now
+
+  longest = @longest_lead(board) else {
+    board.announce(:ready(@table_name, @dishes.map(dish => dish.name)))
+    return false
+  }
+
+  for dish in @dishes {
+    for stage in dish.stages {
+      if not board.can_start(stage.id) { continue }
+      if stage.lead(board) == longest { board.start(stage.id) } else { board.hold(stage.id) }
+    }
+  }
+
+  true
+}
