@@ -1,4 +1,5 @@
 // The state that every server derives from the log, and from nothing else.
+import ./prompts { Refusal }
 import ./requests { Request }
 import ./ticket { Ticket }
 import ./timers { Board }
@@ -29,7 +30,7 @@ pub fn Kitchen.apply(edit self, command: Command) uses nothing {
       // A request that's sent again can be in the log twice.
       if request.number != @next_request { return }
       @next_request += 1
-      @carry_out(request)
+      @carry_out(request) catch refusal { @board.announce(:refused(request, refusal)) }
     }
   }
 
@@ -42,6 +43,12 @@ fn Kitchen.carry_out(edit self, request: Frozen<Request>) {
       edit open = @open_tickets.get_or_insert(request.table_name, Ticket.new(request.table_name))
       dishes = recipes.map(recipe => open.add(edit @board, recipe))
       @board.announce(:accepted(request, dishes))
+    }
+    :control(control, dish) => {
+      open = @open_tickets.get(request.table_name) else fail Refusal.no_open_order
+      dishes = open.select(@board, dish)
+      @board.announce(:accepted(request, dishes))
+      open.control(edit @board, control, dishes)
     }
   }
 }

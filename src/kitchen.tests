@@ -81,6 +81,67 @@ test "a request that's in the log twice is carried out once" {
   expect kitchen.board.timers.size == 1
 }
 
+test "a cancellation that's just before the expiry in the log wins" {
+  var kitchen = Kitchen.new()
+  kitchen.ask(:order([salad]))
+  kitchen.apply(:elapse(1999ms))
+  kitchen.ask(:control(:cancel, "salad"))
+  kitchen.wait(10)
+  expect kitchen.told() == """
+    0 ordered salad
+    0 salad: start toss
+    1 canceled salad
+    1 salad: drop toss
+    1 nothing to serve
+    """
+}
+
+test "a cancellation that's just after the expiry in the log loses" {
+  var kitchen = Kitchen.new()
+  kitchen.ask(:order([salad]))
+  kitchen.wait(2)
+  kitchen.ask(:control(:cancel, "salad"))
+  expect kitchen.told() == """
+    0 ordered salad
+    0 salad: start toss
+    2 salad: finish toss
+    2 serve salad
+    2 can't cancel salad: the table has no open order
+    """
+}
+
+test "canceling the slowest dish releases the others at once" {
+  var kitchen = Kitchen.new()
+  kitchen.ask(:order([steak, salad]))
+  kitchen.wait(1)
+  kitchen.ask(:control(:cancel, "steak"))
+  kitchen.ask(:control(:cancel, "steak"))
+  kitchen.ask(:control(:cancel, "soup"))
+  kitchen.wait(10)
+  expect kitchen.told() == """
+    0 ordered steak, salad
+    0 steak: start sear
+    0 salad: hold toss
+    1 canceled steak
+    1 steak: drop sear
+    1 steak: drop rest
+    1 salad: start toss
+    1 can't cancel steak: it's already finished or canceled
+    1 can't cancel soup: the table has no such dish
+    3 salad: finish toss
+    3 serve salad
+    """
+}
+
+test "canceling a table leaves other tables alone" {
+  var kitchen = Kitchen.new()
+  kitchen.ask(:order([salad, salad]), "1")
+  kitchen.ask(:order([salad]), "2")
+  kitchen.ask(:control(:cancel, none), "1")
+  kitchen.wait(2)
+  expect kitchen.board.timers.map(timer => timer.phase.name) == ["canceled", "canceled", "expired"]
+}
+
 type Seconds = Int where 1 <= it <= 9
 
 // Bit n of `needs` says whether the step needs step n, if that's an earlier one.

@@ -1,5 +1,5 @@
 // What the kitchen tells its cooks.
-import ./requests { Request }
+import ./requests { Control, Request }
 
 // Timers are numbered from 0, in the order in which their steps were ordered.
 pub type TimerId = Size
@@ -7,11 +7,18 @@ pub type TimerId = Size
 // One step of one dish, as a cook knows it.
 pub data Task { table_name: Text, dish: Text, step: Text, length: Duration }
 
-pub type Change = held | started | expired
+pub type Change = held | started | expired | canceled
+
+pub table Refusal | reason: Str {
+  no_open_order   | "the table has no open order"
+  no_such_dish    | "the table has no such dish"
+  already_over    | "it's already finished or canceled"
+}
 
 pub type Notice =
   | accepted(Frozen<Request>, dishes: List<Text>)
-  | ready(table_name: Text, dishes: List<Text>)
+  | refused(Frozen<Request>, Refusal)
+  | ready(table_name: Text, dishes: List<Text>)  // It has no dishes if all were canceled.
 
 pub type News = timer(TimerId, Change, Task) | notice(Notice)
 
@@ -21,7 +28,7 @@ pub data Prompt { at: Duration, news: News }
 pub fn Prompt.table_name(self) -> Str {
   match @news {
     :timer(_, _, task) => task.table_name
-    :notice(:accepted(request, _)) => request.table_name
+    :notice(:accepted(request, _)) | :notice(:refused(request, _)) => request.table_name
     :notice(:ready(table_name, _)) => table_name
   }
 }
@@ -30,13 +37,21 @@ pub fn Prompt.table_name(self) -> Str {
 pub fn Prompt.wording(self) -> Text {
   match @news {
     :timer(_, change, task) => "{task.dish}: {verb(change)} {task.step}"
-    :notice(:accepted(_, dishes)) => "ordered {dishes.join(", ")}"
+    :notice(:accepted(request, dishes)) => match request.action {
+      :order(_) => "ordered {dishes.join(", ")}"
+      :control(control, _) => "{past_tense(control)} {dishes.join(", ")}"
+    }
+    :notice(:refused(request, refusal)) => "can't {request.wording()}: {refusal.reason}"
+    :notice(:ready(_, [])) => "nothing to serve"
     :notice(:ready(_, dishes)) => "serve {dishes.join(", ")}"
   }
 }
 
 table verb(change: Change) -> Str {
-  :held    => "hold"
-  :started => "start"
-  :expired => "finish"
+  :held     => "hold"
+  :started  => "start"
+  :expired  => "finish"
+  :canceled => "drop"
 }
+
+table past_tense(control: Control) -> Str { :cancel => "canceled" }

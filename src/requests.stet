@@ -12,7 +12,17 @@ pub data Recipe { name: Text, steps: List<Step> }
       every need in step.needs { need < i }
     }
 
-pub type Action = order(List<Recipe>)
+pub type Control = cancel
+
+// A control without a dish's name is for the whole table.
+pub type Action = order(List<Recipe>) | control(Control, dish: Text?)
 
 // Requests are numbered from 0, so that one which is sent twice is carried out once.
 pub data Request { number: Size, table_name: Text, action: Action }
+
+pub fn Request.wording(self) -> Text {
+  match @action {
+    :order(recipes) => "order {recipes.map(recipe => recipe.name).join(", ")}"
+    :control(control, dish) => "{control.name} {dish else "everything"}"
+  }
+}

@@ -3,8 +3,8 @@
 // A step's *lead* is how long its dish still needs from that step on. The longest lead at a table
 // is how long the table still needs, so each step is held until its own lead is the longest. No
 // start time is ever stored, and so nothing has to be planned again when an order changes.
-import ./prompts { Task, TimerId }
-import ./requests { Recipe }
+import ./prompts { Refusal, Task, TimerId }
+import ./requests { Control, Recipe }
 import ./timers { Board }
 
 // `following` is the length of the longest chain of steps that wait for this one.
@@ -45,6 +45,36 @@ fn time_following(recipe: Recipe) -> List<Duration> {
   following
 }
 
+fn Dish.is_over(self, board: Board) -> Bool {
+  @stages.all(stage => board.timers[stage.id].is_over())
+}
+
+fn Dish.is_cooked(self, board: Board) -> Bool {
+  @stages.all(stage => board.timers[stage.id].phase is :expired)
+}
+
+// Returns the dishes that a control would act on: the named one, or else all that are unfinished.
+pub fn Ticket.select(self, board: Board, name: Text?) -> List<Text> {
+  named = @dishes.filter(dish => name is none or name == dish.name)
+  if named.is_empty() { fail Refusal.no_such_dish }
+  unfinished = named.filter(dish => not dish.is_over(board))
+  if unfinished.is_empty() { fail Refusal.already_over }
+  unfinished.map(dish => dish.name)
+}
+
+pub fn Ticket.control(self, edit board: Board, control: Control, names: [Text]) {
+  claim board.now == old board.now
+
+  for dish in @dishes {
+    if not names.has(dish.name) { continue }
+    for stage in dish.stages {
+      match control {
+        :cancel => board.cancel(stage.id)
+      }
+    }
+  }
+}
+
 fn Stage.lead(self, board: Board) -> Duration { board.timers[@id].left + @following }
 
 // Returns none when every step is over.
@@ -65,7 +95,8 @@ pub fn Ticket.schedule(self, edit board: Board) -> Bool {
   claim board.now == old board.now
 
   longest = @longest_lead(board) else {
-    board.announce(:ready(@table_name, @dishes.map(dish => dish.name)))
+    cooked = @dishes.filter(dish => dish.is_cooked(board))
+    board.announce(:ready(@table_name, cooked.map(dish => dish.name)))
     return false
   }
 

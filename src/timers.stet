@@ -4,12 +4,12 @@
 import ./prompts { Change, Notice, Prompt, Task, TimerId }
 
 // A waiting timer becomes held when the steps it needs are done, but it's too early to start.
-pub type Phase = waiting | held | running | expired
+pub type Phase = waiting | held | running | expired | canceled
 
 pub data Timer { task: Task, needs: List<TimerId>, left: Duration, phase: Phase = :waiting }
 
 pub fn Timer.is_unstarted(self) -> Bool { @phase is :waiting | :held }
-pub fn Timer.is_over(self) -> Bool { @phase is :expired }
+pub fn Timer.is_over(self) -> Bool { @phase is :expired | :canceled }
 
 spec fn tells(prompt: Prompt, id: Int, change: Change) -> Bool {
   prompt.news is :timer(timer, told, _) and timer == id and told == change
@@ -39,6 +39,14 @@ spec fn tells_each_expiry_once(timeline: [Prompt], timers: [Timer]) -> Bool {
   }
 }
 
+// The same goes for a cancellation. A timer has one phase, so they're never told of both.
+spec fn tells_each_cancellation_once(timeline: [Prompt], timers: [Timer]) -> Bool {
+  every id: TimerId {
+    times_told(timeline, id, :canceled)
+      == if id < timers.size and timers[id].phase is :canceled { 1 } else { 0 }
+  }
+}
+
 // They're told to start a step only after they were told that each step it needs has finished.
 spec fn starts_follow_needs(timeline: [Prompt], timers: [Timer]) -> Bool {
   every i, prompt in timeline {
@@ -58,6 +66,7 @@ pub type Board {
   claim every method { @now >= old @now and extends(@timeline, old @timeline) }
   claim is_in_order(@timeline, @now)
   claim tells_each_expiry_once(@timeline, @timers)
+  claim tells_each_cancellation_once(@timeline, @timers)
   claim starts_follow_needs(@timeline, @timers)
 
   claim every id, timer in @timers {
@@ -106,6 +115,18 @@ pub fn Board.hold(edit self, id: TimerId) {
   @timeline.push(Prompt { at: @now, news: :timer(id, :held, @timers[id].task) })
 }
 
+pub fn Board.cancel(edit self, id: TimerId) {
+  claim @now == old @now
+
+  // The cancellation wins unless the expiry came first.
+  claim @timers[id].phase == if (old @timers)[id].phase is :expired { :expired } else { :canceled }
+
+  if @timers[id].is_over() { return }
+  @timers[id].phase = :canceled
+  @running.retain(other => other != id)
+  @timeline.push(Prompt { at: @now, news: :timer(id, :canceled, @timers[id].task) })
+}
+
 pub fn Board.advance(edit self, elapsed: Duration) {
   require elapsed >= 0s
   claim @now == old @now + elapsed
@@ -124,6 +145,7 @@ pub fn Board.advance(edit self, elapsed: Duration) {
     invariant extends(@timeline, old @timeline)
     invariant is_in_order(@timeline, @now)
     invariant tells_each_expiry_once(@timeline, @timers)
+    invariant tells_each_cancellation_once(@timeline, @timers)
     invariant starts_follow_needs(@timeline, @timers)
 
     edit timer = @timers[id]
@@ -141,4 +163,9 @@ spec fn after(timer: Timer, elapsed: Duration) -> Timer {
   if timer.phase is not :running { return timer }
   phase: Phase = if elapsed >= timer.left { :expired } else { :running }
   Timer { ..timer, left: timer.left - elapsed, phase }
+}
+
+// However a cancellation and an expiry race, the cooks hear of at most one, and only once.
+pub proof fn a_timer_ends_at_most_once(board: Board, id: TimerId) {
+  claim times_told(board.timeline, id, :expired) + times_told(board.timeline, id, :canceled) <= 1
 }
