@@ -1,4 +1,4 @@
-import ./requests { Action, Recipe, Step }
+import ./requests { Action, Control, Recipe, Step }
 
 const steak = Recipe {
   name: "steak",
@@ -142,6 +142,45 @@ test "canceling a table leaves other tables alone" {
   expect kitchen.board.timers.map(timer => timer.phase.name) == ["canceled", "canceled", "expired"]
 }
 
+test "a pause stops a dish's timers, and holds the rest of its table" {
+  var kitchen = Kitchen.new()
+  kitchen.ask(:order([steak, salad]))
+  kitchen.wait(1)
+  kitchen.ask(:control(:pause, "steak"))
+  kitchen.ask(:control(:pause, "steak"))
+  kitchen.wait(20)
+  kitchen.ask(:control(:resume, none))
+  kitchen.wait(10)
+  expect kitchen.told() == """
+    0 ordered steak, salad
+    0 steak: start sear
+    0 salad: hold toss
+    1 paused steak
+    1 steak: pause sear
+    1 paused steak
+    21 resumed steak, salad
+    21 steak: resume sear
+    24 steak: finish sear
+    24 steak: start rest
+    25 salad: start toss
+    27 steak: finish rest
+    27 salad: finish toss
+    27 serve steak, salad
+    """
+}
+
+test "a step that ties with a paused dish waits for it" {
+  var kitchen = Kitchen.new()
+  kitchen.ask(:order([salad]))
+  kitchen.ask(:control(:pause, "salad"))
+  kitchen.ask(:order([salad]))
+  kitchen.wait(5)
+  kitchen.ask(:control(:resume, "salad"))
+  kitchen.wait(2)
+  expect kitchen.told()
+    .ends_with("7 salad: finish toss\n7 salad/2: finish toss\n7 serve salad, salad/2")
+}
+
 type Seconds = Int where 1 <= it <= 9
 
 // Bit n of `needs` says whether the step needs step n, if that's an earlier one.
@@ -195,4 +234,46 @@ test "every step starts at the last moment that doesn't delay its table" (order:
   }
 
   expect told.last() == "{end.seconds()} serve {recipes.map(recipe => recipe.name).join(", ")}"
+}
+
+type DishNumber = Int where 0 <= it <= 2
+type Move = wait(Seconds) | control(Control, DishNumber?) | order
+
+test "whatever the staff ask, each step cooks for its length or is dropped" (
+  order: OrderSketch,
+  moves: List<Move>,
+) {
+  var kitchen = Kitchen.new()
+  kitchen.ask(:order(recipes_of(order)))
+  for move in moves {
+    match move {
+      :wait(seconds) => kitchen.wait(seconds)
+      :control(control, dish) => kitchen.ask(:control(control, dish.map(d => "dish{d}")))
+      :order => kitchen.ask(:order([steak, salad]))
+    }
+  }
+
+  kitchen.ask(:control(:resume, none))
+  kitchen.wait(60)
+  expect kitchen.open_tickets.is_empty()
+
+  // A cook who follows the prompts keeps each step on the heat for exactly its length.
+  var on_heat = List.filled(kitchen.board.timers.size, 0s)
+  var endings = List.filled(kitchen.board.timers.size, 0)
+  for prompt in kitchen.board.timeline {
+    :timer(id, change, task) = prompt.news else continue
+    expect endings[id] == 0
+    match change {
+      :held => {}
+      :started | :resumed => on_heat[id] -= prompt.at
+      :paused => on_heat[id] += prompt.at
+      :canceled => endings[id] += 1
+      :expired => {
+        expect on_heat[id] + prompt.at == task.length
+        endings[id] += 1
+      }
+    }
+  }
+
+  expect endings.all(count => count == 1)
 }

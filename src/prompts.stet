@@ -7,7 +7,7 @@ pub type TimerId = Size
 // One step of one dish, as a cook knows it.
 pub data Task { table_name: Text, dish: Text, step: Text, length: Duration }
 
-pub type Change = held | started | expired | canceled
+pub type Change = held | started | paused | resumed | expired | canceled
 
 pub table Refusal | reason: Str {
   no_open_order   | "the table has no open order"
@@ -50,8 +50,14 @@ pub fn Prompt.wording(self) -> Text {
 table verb(change: Change) -> Str {
   :held     => "hold"
   :started  => "start"
+  :paused   => "pause"
+  :resumed  => "resume"
   :expired  => "finish"
   :canceled => "drop"
 }
 
-table past_tense(control: Control) -> Str { :cancel => "canceled" }
+table past_tense(control: Control) -> Str {
+  :pause  => "paused"
+  :resume => "resumed"
+  :cancel => "canceled"
+}

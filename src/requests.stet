@@ -12,7 +12,7 @@ pub data Recipe { name: Text, steps: List<Step> }
       every need in step.needs { need < i }
     }
 
-pub type Control = cancel
+pub type Control = pause | resume | cancel
 
 // A control without a dish's name is for the whole table.
 pub type Action = order(List<Recipe>) | control(Control, dish: Text?)

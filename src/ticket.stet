@@ -69,6 +69,8 @@ pub fn Ticket.control(self, edit board: Board, control: Control, names: [Text]) 
     if not names.has(dish.name) { continue }
     for stage in dish.stages {
       match control {
+        :pause => board.set_paused(stage.id, true)
+        :resume => board.set_paused(stage.id, false)
         :cancel => board.cancel(stage.id)
       }
     }
@@ -89,6 +91,13 @@ fn Ticket.longest_lead(self, board: Board) -> Duration? {
   longest
 }
 
+fn Ticket.has_paused_step(self, board: Board, lead: Duration) -> Bool {
+  @dishes.any(dish => dish.stages.any(stage => {
+    timer = board.timers[stage.id]
+    timer.is_paused and not timer.is_over() and stage.lead(board) == lead
+  }))
+}
+
 // Starts the steps that are due, and holds those that could start but would finish too soon.
 // Returns false once the table has been served.
 pub fn Ticket.schedule(self, edit board: Board) -> Bool {
@@ -100,10 +109,13 @@ pub fn Ticket.schedule(self, edit board: Board) -> Bool {
     return false
   }
 
+  // While the table waits for a paused dish, anything that started would get ahead of it.
+  is_stalled = @has_paused_step(board, longest)
   for dish in @dishes {
     for stage in dish.stages {
       if not board.can_start(stage.id) { continue }
-      if stage.lead(board) == longest { board.start(stage.id) } else { board.hold(stage.id) }
+      is_due = stage.lead(board) == longest and not is_stalled
+      if is_due { board.start(stage.id) } else { board.hold(stage.id) }
     }
   }
 

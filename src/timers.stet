@@ -6,7 +6,13 @@ import ./prompts { Change, Notice, Prompt, Task, TimerId }
 // A waiting timer becomes held when the steps it needs are done, but it's too early to start.
 pub type Phase = waiting | held | running | expired | canceled
 
-pub data Timer { task: Task, needs: List<TimerId>, left: Duration, phase: Phase = :waiting }
+pub data Timer {
+  task: Task,
+  needs: List<TimerId>,
+  left: Duration,
+  phase: Phase = :waiting,
+  is_paused: Bool = false,
+}
 
 pub fn Timer.is_unstarted(self) -> Bool { @phase is :waiting | :held }
 pub fn Timer.is_over(self) -> Bool { @phase is :expired | :canceled }
@@ -94,7 +100,10 @@ pub fn Board.announce(edit self, take notice: Notice) {
 }
 
 pub fn Board.can_start(self, id: TimerId) -> Bool {
-  @timers[id].is_unstarted() and @timers[id].needs.all(need => @timers[need].phase is :expired)
+  timer = @timers[id]
+  timer.is_unstarted()
+    and not timer.is_paused
+    and timer.needs.all(need => @timers[need].phase is :expired)
 }
 
 pub fn Board.start(edit self, id: TimerId) {
@@ -115,6 +124,20 @@ pub fn Board.hold(edit self, id: TimerId) {
   @timeline.push(Prompt { at: @now, news: :timer(id, :held, @timers[id].task) })
 }
 
+// A paused timer neither starts nor runs down. The cooks only hear of it if it had started.
+pub fn Board.set_paused(edit self, id: TimerId, is_paused: Bool) {
+  claim @now == old @now
+  claim @timers[id] == Timer { ..(old @timers)[id], is_paused }
+
+  edit timer = @timers[id]
+  if timer.is_paused == is_paused { return }
+  timer.is_paused = is_paused
+  if timer.phase is :running {
+    change: Change = if is_paused { :paused } else { :resumed }
+    @timeline.push(Prompt { at: @now, news: :timer(id, change, timer.task) })
+  }
+}
+
 pub fn Board.cancel(edit self, id: TimerId) {
   claim @now == old @now
 
@@ -131,7 +154,8 @@ pub fn Board.advance(edit self, elapsed: Duration) {
   require elapsed >= 0s
   claim @now == old @now + elapsed
 
-  // A running timer expires as soon as its time is used up, and no sooner. No other timer changes.
+  // A running timer that isn't paused expires as soon as its time is used up, and no sooner. No
+  // other timer changes.
   claim @timers.size == old @timers.size
   claim every id, was in old @timers { @timers[id] == after(was, elapsed) }
 
@@ -149,6 +173,7 @@ pub fn Board.advance(edit self, elapsed: Duration) {
     invariant starts_follow_needs(@timeline, @timers)
 
     edit timer = @timers[id]
+    if timer.is_paused { continue }
     timer.left -= elapsed
     if timer.left <= 0s {
       timer.phase = :expired
@@ -160,7 +185,7 @@ pub fn Board.advance(edit self, elapsed: Duration) {
 }
 
 spec fn after(timer: Timer, elapsed: Duration) -> Timer {
-  if timer.phase is not :running { return timer }
+  if timer.phase is not :running or timer.is_paused { return timer }
   phase: Phase = if elapsed >= timer.left { :expired } else { :running }
   Timer { ..timer, left: timer.left - elapsed, phase }
 }
