@@ -7,42 +7,69 @@ import random
 
 const heartbeat_interval = 200ms
 const shortest_election_timeout = 1s  // Each timeout is drawn from this up to twice this.
+const entries_per_message = 100
 
 pub type ServerId = Size
 pub type Term = Size
 
-// What survives a crash.
-pub data Saved { term: Term = 0, voted_for: ServerId? = none }
+// Each leader opens its term with an entry that has no command. Committing that one commits
+// whatever earlier leaders left behind.
+pub data Entry<C> { term: Term, command: C? }
 
-pub type Body =
-  | ask_for_vote
+// What survives a crash.
+pub data Saved<C> { term: Term = 0, voted_for: ServerId? = none, log: List<Entry<C>> = [] }
+
+// Identifies the first `size` entries of a log, by the term of the last of them.
+pub data Prefix { last_term: Term, size: Size }
+
+pub type Body<C> =
+  | ask_for_vote(whole_log: Prefix)
   | vote
-  | append
+  | append(after: Prefix, entries: List<Entry<C>>, committed: Size)
+  | appended(matched: Size)
+  | mismatched(retry_from: Size)
   | outdated  // This only tells the receiver that its term is over.
 
-pub data Message { from: ServerId, to: ServerId, term: Term, body: Body }
+pub data Message<C> { from: ServerId, to: ServerId, term: Term, body: Body<C> }
 
-type Role = follower | candidate(voters: Set<ServerId>) | leader
+// A leader knows that a follower has its first `matched` entries, and sends it those from `next`
+// on.
+data Progress { matched: Size, next: Size }
 
-pub type Node {
+type Role = follower | candidate(voters: Set<ServerId>) | leader(followers: List<Progress>)
+
+pub type Node<C: Copy + Owned> {
   pub readonly id: ServerId,
   cluster_size: Size,
-  pub readonly saved: Saved,
+  pub readonly saved: Saved<C>,
+  pub readonly committed: Size = 0,  // This many entries are known to be final.
   role: Role = :follower,
   // A leader sends a heartbeat when this runs out, and others stand for election.
   countdown: Duration,
   rng: random.Rng,
-  outbox: List<Message> = [],
+  outbox: List<Message<C>> = [],
 }
   // A server never goes back to an earlier term, and never changes its vote within one.
   claim every method { keeps_its_word(old @saved, @saved) }
 
-spec fn keeps_its_word(was: Saved, now: Saved) -> Bool {
+  // It never changes or drops an entry that it knows to be committed.
+  claim @committed <= @saved.log.size
+  claim every method {
+    @committed >= old @committed
+      and every i in 0..old @committed { identical(@saved.log[i], (old @saved.log)[i]) }
+  }
+
+spec fn keeps_its_word<C>(was: Saved<C>, now: Saved<C>) -> Bool {
   now.term > was.term
     or (now.term == was.term and (was.voted_for is none or now.voted_for == was.voted_for))
 }
 
-pub fn Node.new(id: ServerId, cluster_size: Size, take saved: Saved, seed: u64) -> Node {
+pub fn Node.new<C: Copy + Owned>(
+  id: ServerId,
+  cluster_size: Size,
+  take saved: Saved<C>,
+  seed: u64,
+) -> Node<C> {
   require id < cluster_size
 
   var rng = random.new(seed)
@@ -53,8 +80,8 @@ fn election_timeout(edit rng: random.Rng) -> Duration {
   shortest_election_timeout + rng.below(shortest_election_timeout.ms()) * 1ms
 }
 
-pub fn Node.is_leader(self) -> Bool { @role is :leader }
-pub fn Node.take_outbox(edit self) -> List<Message> { replace(edit @outbox, []) }
+pub fn Node.is_leader(self) -> Bool { @role is :leader(_) }
+pub fn Node.take_outbox(edit self) -> List<Message<C>> { replace(edit @outbox, []) }
 
 pub fn Node.pass_time(edit self, elapsed: Duration) {
   @countdown -= elapsed
@@ -62,26 +89,39 @@ pub fn Node.pass_time(edit self, elapsed: Duration) {
   if @is_leader() { @send_to_followers() } else { @stand_for_election() }
 }
 
-pub fn Node.receive(edit self, message: Message) {
+// The command may still be lost, until it's committed.
+pub fn Node.propose(edit self, take command: C) {
+  require @is_leader()
+
+  @append_own(command)
+}
+
+pub fn Node.receive(edit self, message: Message<C>) {
   if message.term < @saved.term {
-    if message.body is :ask_for_vote | :append { @send(message.from, :outdated) }
+    if message.body is :ask_for_vote(_) | :append(_, _, _) { @send(message.from, :outdated) }
     return
   }
 
   if message.term > @saved.term { @enter_term(message.term) }
   match message.body {
-    :ask_for_vote => @consider_candidate(message.from)
+    :ask_for_vote(whole_log) => @consider_candidate(message.from, whole_log)
     :vote => @count_vote(message.from)
-    :append => @follow()
+    :append(after, entries, committed) => @follow(message.from, after, entries, committed)
+    :appended(matched) => @note_match(message.from, matched)
+    :mismatched(retry_from) => @note_mismatch(message.from, retry_from)
     :outdated => {}
   }
 }
 
-fn Node.send(edit self, to: ServerId, take body: Body) {
+fn Node.send(edit self, to: ServerId, take body: Body<C>) {
   @outbox.push(Message { from: @id, to, term: @saved.term, body })
 }
 
 fn Node.is_majority(self, count: Int) -> Bool { count > @cluster_size / 2 }
+
+fn Node.prefix(self, size: Size) -> Prefix {
+  Prefix { last_term: if size == 0 { 0 } else { @saved.log[size - 1].term }, size }
+}
 
 fn Node.enter_term(edit self, term: Term) {
   require term > @saved.term
@@ -98,13 +138,16 @@ fn Node.stand_for_election(edit self) {
   @role = :candidate(Set())
   @countdown = election_timeout(edit @rng)
   for peer in 0..@cluster_size {
-    if peer != @id { @send(peer, :ask_for_vote) }
+    if peer != @id { @send(peer, :ask_for_vote(@prefix(@saved.log.size))) }
   }
 
   @count_vote(@id)
 }
 
-fn Node.consider_candidate(edit self, candidate: ServerId) {
+fn Node.consider_candidate(edit self, candidate: ServerId, theirs: Prefix) {
+  // A candidate whose log is behind this one might lack a committed entry.
+  ours = @prefix(@saved.log.size)
+  if (theirs.last_term, theirs.size) < (ours.last_term, ours.size) { return }
   if @saved.voted_for is some(chosen) and chosen != candidate { return }
   @saved.voted_for = candidate
   @countdown = election_timeout(edit @rng)
@@ -119,18 +162,78 @@ fn Node.count_vote(edit self, voter: ServerId) {
 }
 
 fn Node.take_the_lead(edit self) {
-  @role = :leader
+  @role = :leader(List.filled(@cluster_size, Progress { matched: 0, next: @saved.log.size }))
+  @append_own(none)
+}
+
+fn Node.append_own(edit self, take command: C?) {
+  @saved.log.push(Entry { term: @saved.term, command })
+  @note_match(@id, @saved.log.size)
   @send_to_followers()
 }
 
 fn Node.send_to_followers(edit self) {
   @countdown = heartbeat_interval
   for peer in 0..@cluster_size {
-    if peer != @id { @send(peer, :append) }
+    if peer != @id { @send_entries(peer) }
   }
 }
 
-fn Node.follow(edit self) {
+// Entries are sent again until they're acknowledged, so a lost message needs no timer of its own.
+fn Node.send_entries(edit self, peer: ServerId) {
+  :leader(followers) = @role else panic("only a leader sends entries")
+  next = followers[peer].next
+  entries = copy @saved.log[next..].first_items(entries_per_message)
+  @send(peer, :append(@prefix(next), entries, @committed))
+}
+
+fn Node.note_match(edit self, peer: ServerId, matched: Size) {
+  :leader(followers) = edit @role else return
+  if matched <= followers[peer].matched { return }
+  followers[peer] = Progress { matched, next: matched }
+  on_a_majority = followers.map(follower => follower.matched).sorted()[(@cluster_size - 1) / 2]
+
+  // An entry from an earlier term could still be replaced, even if a majority has it.
+  if on_a_majority > @committed and @prefix(on_a_majority).last_term == @saved.term {
+    @committed = on_a_majority
+  }
+
+  if matched < @saved.log.size { @send_entries(peer) }
+}
+
+fn Node.note_mismatch(edit self, peer: ServerId, retry_from: Size) {
+  :leader(followers) = edit @role else return
+
+  // Anything else answers an older message.
+  if followers[peer].matched <= retry_from < followers[peer].next {
+    followers[peer].next = retry_from
+    @send_entries(peer)
+  }
+}
+
+fn Node.follow(edit self, leader: ServerId, after: Prefix, entries: [Entry<C>], committed: Size) {
   @role = :follower
   @countdown = election_timeout(edit @rng)
+  if after.size > @saved.log.size or @prefix(after.size) != after {
+    @send(leader, :mismatched(min(after.size - 1, @saved.log.size)))
+    return
+  }
+
+  for offset, entry in entries { @store(after.size + offset, entry) }
+
+  // Entries past these may be another leader's, so this leader's commits don't cover them.
+  matched = after.size + entries.size
+  @committed = max(@committed, min(committed, matched))
+  @send(leader, :appended(matched))
+}
+
+fn Node.store(edit self, position: Size, entry: Entry<C>) {
+  require position <= @saved.log.size
+  claim position < @saved.log.size
+
+  // A message that was delayed mustn't cut off the entries that overtook it.
+  if position < @saved.log.size and @saved.log[position].term == entry.term { return }
+  if position < @committed { panic("a leader has every committed entry") }
+  @saved.log.truncate(position)
+  @saved.log.push(entry)
 }

@@ -1,19 +1,43 @@
 // Nodes whose every message, timeout and crash the test chooses. Raft's promises are checked after
 // each of those.
 type Cluster {
-  nodes: List<Node>,
-  in_flight: List<Message> = [],
+  nodes: List<Node<Int>>,
+  in_flight: List<Message<Int>> = [],
   leaders: Map<Term, ServerId> = Map(),
+  agreed: List<Entry<Int>> = [],  // Every entry that any node has ever called committed.
+  agreed_by: List<Term> = [],     // The term in which each of those was first committed.
+  proposals: Int = 0,
 }
 
 fn Cluster.new(size: Size) -> Cluster {
-  Cluster { nodes: List.filled_by(size, id => Node.new(id, size, Saved {}, u64(id))) }
+  Cluster { nodes: List.filled_by(size, id => Node.new(id, size, Saved<Int> {}, u64(id))) }
 }
 
 fn Cluster.check(edit self, id: ServerId) {
   @in_flight.append(@nodes[id].take_outbox())
   node = @nodes[id]
-  if node.is_leader() { expect @leaders.get_or_insert(node.saved.term, id) == id }
+  for entry in node.saved.log[min(@agreed.size, node.committed)..node.committed] {
+    @agreed.push(entry)
+    @agreed_by.push(node.saved.term)
+  }
+
+  expect node.saved.log[..node.committed] == @agreed[..node.committed]
+  if node.is_leader() {
+    expect @leaders.get_or_insert(node.saved.term, id) == id
+    inherited = @agreed_by.count(term => term < node.saved.term)
+    expect node.saved.log.first_items(inherited) == @agreed[..inherited]
+  }
+}
+
+// Proposes the next unused number.
+fn Cluster.propose(edit self, id: ServerId) {
+  @proposals += 1
+  @nodes[id].propose(@proposals)
+  @check(id)
+}
+
+fn Cluster.commands(self, id: ServerId) -> List<Int> {
+  @nodes[id].saved.log[..@nodes[id].committed].filter_map(entry => entry.command)
 }
 
 fn Cluster.time_out(edit self, id: ServerId) {
@@ -25,7 +49,7 @@ fn Cluster.restart(edit self, id: ServerId) {
   @nodes[id] = Node.new(id, @nodes.size, @nodes[id].saved, u64(id))
 }
 
-fn Cluster.deliver(edit self, message: Message) {
+fn Cluster.deliver(edit self, message: Message<Int>) {
   @nodes[message.to].receive(message)
   @check(message.to)
 }
@@ -74,6 +98,60 @@ test "a leader that was cut off steps down when it hears of a later term" {
   expect cluster.nodes.map(node => node.is_leader()) == [false, true, false]
 }
 
+test "a command is committed only once a majority has it" {
+  var cluster = Cluster.new(3)
+  cluster.elect(0, [0, 1, 2])
+  cluster.propose(0)
+  cluster.settle([0])
+  expect cluster.commands(0).is_empty()
+  cluster.time_out(0)
+  cluster.settle([0, 2])
+  expect cluster.commands(0) == [1]
+}
+
+test "a server that lacks a committed command can't be elected" {
+  var cluster = Cluster.new(3)
+  cluster.elect(0, [0, 1, 2])
+  cluster.propose(0)
+  cluster.settle([0, 1])
+  cluster.elect(2, [1, 2])
+  expect not cluster.nodes[2].is_leader()
+}
+
+test "an old leader's uncommitted commands are replaced, and it catches up" {
+  var cluster = Cluster.new(3)
+  cluster.elect(0, [0, 1, 2])
+  for _ in 0..3 { cluster.propose(0) }
+  cluster.elect(1, [1, 2])
+  for _ in 0..250 { cluster.propose(1) }
+  cluster.settle([1, 2])
+  cluster.elect(2, [0, 1, 2])
+  cluster.time_out(2)
+  cluster.settle([0, 1, 2])
+  expect cluster.commands(0) == List.filled_by(250, i => i + 4)
+}
+
+// This is figure 8 of the Raft paper.
+test "an earlier term's entry isn't committed just because a majority has it" {
+  var cluster = Cluster.new(3)
+  cluster.elect(0, [0, 1, 2])
+  for _ in 0..entries_per_message { cluster.propose(0) }
+  cluster.settle([0])
+  cluster.restart(0)
+  cluster.elect(0, [0])
+  cluster.time_out(0)
+  while cluster.nodes[1].saved.log.size <= entries_per_message {
+    message = cluster.in_flight.remove(0)
+    if message.to != 2 { cluster.deliver(message) }
+  }
+
+  // Server 1 acknowledges the old commands, and hasn't yet been sent the new term's opening entry.
+  cluster.deliver(cluster.in_flight.remove(0))
+  expect cluster.commands(0).is_empty()
+  cluster.settle([0, 1])
+  expect cluster.commands(0).size == entries_per_message
+}
+
 type ClusterSize = Int where 2 <= it <= 5
 
 // Takes a random step. Messages are lost, repeated, and delivered long after they were sent.
@@ -82,6 +160,7 @@ fn Cluster.misbehave(edit self, edit rng: random.Rng) {
   match rng.below(100) {
     0..=3 => @time_out(id)
     4..=5 => @restart(id)
+    6..=20 => if @nodes[id].is_leader() { @propose(id) }
     else => {
       if @in_flight.is_empty() { return }
       at = rng.below(@in_flight.size)
@@ -94,4 +173,20 @@ fn Cluster.misbehave(edit self, edit rng: random.Rng) {
 test "Raft's promises hold on a hostile network" (size: ClusterSize, seed: u64) {
   var cluster = Cluster.new(size), rng = random.new(seed)
   for _ in 0..3000 { cluster.misbehave(edit rng) }
+
+  // Once the network heals, someone is elected, and everyone learns of a new command.
+  everyone = List.filled_by(size, id => id)
+  for id in 0..size { cluster.restart(id) }
+  cluster.in_flight.clear()
+  var id = 0
+  while not cluster.nodes[id].is_leader() {
+    id = rng.below(size)
+    cluster.elect(id, everyone)
+  }
+
+  cluster.propose(id)
+  cluster.settle(everyone)
+  cluster.time_out(id)
+  cluster.settle(everyone)
+  expect everyone.all(each_id => cluster.commands(each_id).last() == cluster.proposals)
 }
