@@ -33,6 +33,14 @@ pub fn Prompt.table_name(self) -> Str {
   }
 }
 
+// Returns the number of the request that this accepts or refuses.
+pub fn Prompt.answers(self) -> Size? {
+  match @news {
+    :notice(:accepted(request, _)) | :notice(:refused(request, _)) => request.number
+    :notice(:ready(_, _)) | :timer(_, _, _) => none
+  }
+}
+
 // Returns the words that the cooks see.
 pub fn Prompt.wording(self) -> Text {
   match @news {
