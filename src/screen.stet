@@ -13,8 +13,6 @@ pub type Screen {
 
 pub fn Screen.new(servers: Size) -> Screen { Screen { compared: List.filled(servers, Size(0)) } }
 
-// A server's timeline only grows, except that a restart takes it back to its checkpoint. Report it
-// then too, so that what it replays is compared.
 pub fn Screen.report(edit self, server: ServerId, timeline: [Prompt]) {
   for position in @compared[server]..timeline.size {
     if position == @shown.size {
@@ -26,6 +24,9 @@ pub fn Screen.report(edit self, server: ServerId, timeline: [Prompt]) {
 
   @compared[server] = timeline.size
 }
+
+// Call this when a server restarts, so that what it rebuilds is compared again.
+pub fn Screen.forget(edit self, server: ServerId) { @compared[server] = 0 }
 
 pub fn Screen.has_heard_all_from(self, server: ServerId) -> Bool {
   @compared[server] == @shown.size

@@ -99,6 +99,8 @@ pub fn Board.announce(edit self, take notice: Notice) {
   @timeline.push(Prompt { at: @now, news: :notice(notice) })
 }
 
+pub fn Board.is_counting_down(self) -> Bool { @running.any(id => not @timers[id].is_paused) }
+
 pub fn Board.can_start(self, id: TimerId) -> Bool {
   timer = @timers[id]
   timer.is_unstarted()

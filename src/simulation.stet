@@ -1,0 +1,189 @@
+// Plays a scenario on simulated machines. The same scenario and seed always give the same history.
+import random
+import ./history { Event, History, Incident }
+import ./machine { Machine }
+import ./network { Network }
+import ./raft { ServerId, Term }
+import ./requests { Request }
+import ./scenario { Cue, Fault, Scenario, Target }
+import ./screen { Screen }
+import ./server { Message }
+import ./stopwatch
+import ./terminal { Terminal }
+
+// The simulation gives up when the kitchen has been stuck this long, with nothing left to wait for.
+const patience = 5m
+
+type Packet = peer(Message) | request(to: ServerId, Frozen<Request>)
+
+type World {
+  now: Duration = 0s,
+  next_wake: Duration = stopwatch.reading_interval,
+  machines: List<Machine>,
+  network: Network<Packet>,
+  terminal: Terminal = Terminal.new(),
+  screen: Screen,
+  events: List<Event> = [],
+  latest_term: Term = 0,  // The latest that has had a leader.
+  agreed_time: Duration = 0s,
+  is_cooking: Bool = false,
+  hopeful_until: Duration = 0s,  // The time of the last progress, or of the last planned recovery.
+}
+
+// Fails if two servers ever derive different prompts.
+pub fn run(scenario: Scenario, seed: u64) -> History uses nothing {
+  var rng = random.new(seed)
+  var world = World {
+    machines: List.filled_by(scenario.servers, id => Machine.new(id, scenario.servers, rng.next())),
+    network: Network.new<Packet>(scenario.network, rng.next()),
+    screen: Screen.new(scenario.servers),
+  }
+
+  for cue in scenario.cues {
+    while world.next_wake <= cue.at { world.step() }
+    world.deliver_until(cue.at)
+    world.play(cue)
+  }
+
+  while not world.is_settled() and world.now < world.hopeful_until + patience { world.step() }
+
+  History {
+    is_stalled: world.has_work(),
+    events: world.events,
+    requests_made_at: world.terminal.made_at,
+    ended_at: world.now,
+    agreed_time: world.agreed_time,
+  }
+}
+
+fn World.has_work(self) -> Bool { @terminal.is_waiting() or @is_cooking }
+
+// Followers are waited for, so that their last prompts are compared too.
+fn World.is_settled(self) -> Bool {
+  not @has_work() and every id, machine in @machines {
+    not machine.is_reachable() or @screen.has_heard_all_from(id)
+  }
+}
+
+fn World.note(edit self, incident: Incident) {
+  @events.push(Event { at: @now, sight: :incident(incident) })
+}
+
+fn World.play(edit self, cue: Cue) {
+  @hopeful_until = max(@hopeful_until, @now)
+  match cue.happening {
+    :request(table_name, action) => {
+      @terminal.ask(@now, table_name, action)
+      @send_request()
+    }
+    :fault(target, fault) => {
+      @strike(target, fault)
+      if fault is :crash(some(length)) | :isolate(some(length)) {
+        @hopeful_until = max(@hopeful_until, @now + length)
+      }
+    }
+  }
+}
+
+fn World.strike(edit self, target: Target, fault: Fault) {
+  victim: ServerId? = match target {
+    :leader => @leader()
+    :server(id) => id
+  }
+
+  id = victim else return @note(:missed(fault))
+  @machines[id].suffer(@now, fault)
+  @note(:struck(id, fault))
+}
+
+// A leader that's cut off may not know that it's been replaced, so only the latest one counts.
+fn World.leader(self) -> ServerId? {
+  @machines.find_where(machine => {
+    machine.server() is some(running)
+      and running.node.is_leader()
+      and running.node.saved.term == @latest_term
+  })
+}
+
+// Delivers the packets that arrive before the servers next read their clocks, and then wakes them.
+fn World.step(edit self) {
+  @deliver_until(@next_wake)
+  @next_wake += stopwatch.reading_interval
+  for id in 0..@machines.size {
+    if @machines[id].restart_if_due(@now) {
+      @note(:restarted(id))
+      @screen.forget(id)
+    }
+
+    if @machines[id].reconnect_if_due(@now) { @note(:reconnected(id)) }
+    @machines[id].wake(@now)
+    @follow_up(id)
+  }
+
+  @send_request()
+}
+
+fn World.deliver_until(edit self, time: Duration) {
+  while @network.next_by(time) is some((arrival, packet)) {
+    @now = arrival
+    @deliver(packet)
+  }
+
+  @now = time
+}
+
+fn World.deliver(edit self, take packet: Packet) {
+  id = match packet {
+    :peer(message) => message.to
+    :request(to, _) => to
+  }
+
+  if not @machines[id].is_reachable() { return }
+  edit running = @machines[id].server() else panic("a reachable machine is on")
+  match take packet {
+    :peer(message) => running.receive(message)
+    :request(_, request) => running.submit(request)
+  }
+
+  @follow_up(id)
+  @send_request()
+}
+
+fn World.send_request(edit self) {
+  request = @terminal.poll(@now) else return
+  for id in 0..@machines.size { @network.send(@now, :request(id, request)) }
+}
+
+// Carries what a server has just done to the network and the screen.
+fn World.follow_up(edit self, id: ServerId) {
+  edit running = @machines[id].server() else return
+  outbox = running.take_outbox()
+  term = running.node.saved.term
+  if running.node.is_leader() and term > @latest_term {
+    @latest_term = term
+    @note(:elected(id, term, @machines[id].clock_error(@now)))
+  }
+
+  if not @machines[id].is_reachable() { return }
+  for message in take outbox { @network.send(@now, :peer(message)) }
+  @update_screen(id)
+}
+
+fn World.update_screen(edit self, id: ServerId) {
+  running = @machines[id].server() else panic("a reachable machine is on")
+  board = running.kitchen().board
+  already_shown = @screen.shown.size
+  @screen.report(id, board.timeline)
+  for prompt in @screen.shown[already_shown..] {
+    @events.push(Event { at: @now, sight: :prompt(prompt) })
+    @terminal.see(prompt)
+  }
+
+  has_news = @screen.shown.size > already_shown
+  if has_news or (@is_cooking and board.now > @agreed_time) {
+    @hopeful_until = max(@hopeful_until, @now)
+  }
+
+  if has_news { @is_cooking = board.is_counting_down() }
+  @agreed_time = max(@agreed_time, board.now)
+}
