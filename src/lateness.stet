@@ -1,0 +1,60 @@
+// Works out how late each prompt was, in true time. A negative answer means that it was early.
+import ./prompts { Prompt, TimerId }
+
+// When a prompt was shown and when it should have been, both in true time, and its agreed time.
+type Timing { shown: Duration, due: Duration, agreed: Duration }
+
+// The true time at which a timer should end, or while it's paused, how much it has left.
+type Countdown = ends_at(Duration) | left(Duration)
+
+pub type Judge {
+  requests_made_at: List<Duration>,
+  countdowns: Map<TimerId, Countdown> = Map(),
+  latest_by_table: Map<Text, Timing> = Map(),
+}
+
+pub fn Judge.new(take requests_made_at: List<Duration>) -> Judge { Judge { requests_made_at } }
+
+// Call this for every prompt, in order.
+pub fn Judge.lateness(edit self, shown: Duration, prompt: Prompt) -> Duration {
+  due = @due(prompt)
+  @latest_by_table[prompt.table_name()] = Timing { shown, due, agreed: prompt.at }
+  @follow_timer(shown, prompt)
+  shown - due
+}
+
+fn Judge.due(self, prompt: Prompt) -> Duration {
+  // An answer is due as soon as its request is made.
+  if prompt.answers() is some(number) { return @requests_made_at[number] }
+
+  // An expiry is due once a cook who follows the screen has given the step its full length.
+  if prompt.news is :timer(id, :expired, _) { return @end_of(id) }
+
+  // Anything else is due together with the table's previous prompt if it follows from that one,
+  // and otherwise as long after that was shown as agreed time says.
+  previous = @latest_by_table.get(prompt.table_name()) else panic("a table begins with its order")
+  if prompt.at == previous.agreed {
+    previous.due
+  } else {
+    previous.shown + (prompt.at - previous.agreed)
+  }
+}
+
+fn Judge.end_of(self, id: TimerId) -> Duration {
+  some(:ends_at(end)) = @countdowns.get(id) else panic("only a running timer pauses or expires")
+  end
+}
+
+fn Judge.follow_timer(edit self, shown: Duration, prompt: Prompt) {
+  :timer(id, change, task) = prompt.news else return
+  match change {
+    :held => {}
+    :started => @countdowns[id] = :ends_at(shown + task.length)
+    :paused => @countdowns[id] = :left(@end_of(id) - shown)
+    :resumed => {
+      some(:left(left)) = @countdowns.get(id) else panic("only a paused timer resumes")
+      @countdowns[id] = :ends_at(shown + left)
+    }
+    :expired | :canceled => { _ = @countdowns.swap_remove(id) }
+  }
+}

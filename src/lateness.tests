@@ -1,0 +1,43 @@
+import ./prompts { Change, Task }
+import ./requests { Request }
+
+fn answer(agreed: Duration, number: Size, table_name: Str = "7") -> Prompt {
+  request = Request { number, table_name, action: :control(:resume, none) }
+  Prompt { at: agreed, news: :notice(:accepted(Frozen.of(request), [])) }
+}
+
+// Every timer is for 60s.
+fn timer(agreed: Duration, id: TimerId, change: Change) -> Prompt {
+  task = Task { table_name: "7", dish: "steak", step: "sear", length: 60s }
+  Prompt { at: agreed, news: :timer(id, change, task) }
+}
+
+test "an answer, and what follows from it, is late by the time since the request" {
+  var judge = Judge.new([10s])
+  expect judge.lateness(12s, answer(5s, 0)) == 2s
+  expect judge.lateness(12s, timer(5s, 0, :started)) == 2s
+}
+
+test "a failover is charged to the prompts that it delayed, and not to later ones" {
+  var judge = Judge.new([0s, 30s])
+  _ = judge.lateness(0s, answer(0s, 0))
+  _ = judge.lateness(0s, timer(0s, 0, :started))
+
+  // Agreed time loses 3s here.
+  _ = judge.lateness(30s, answer(27s, 1, "another table"))
+  expect judge.lateness(43s, timer(40s, 1, :started)) == 3s
+  expect judge.lateness(63s, timer(60s, 0, :expired)) == 3s
+  expect judge.lateness(63s, timer(60s, 2, :started)) == 3s
+  expect judge.lateness(103s, timer(100s, 1, :expired)) == 0s
+}
+
+test "a pause isn't lateness, even with an outage in it, and a fast clock is early" {
+  var judge = Judge.new([0s, 20s, 500s])
+  _ = judge.lateness(0s, answer(0s, 0))
+  _ = judge.lateness(0s, timer(0s, 0, :started))
+  _ = judge.lateness(20s, answer(20s, 1))
+  _ = judge.lateness(20s, timer(20s, 0, :paused))
+  _ = judge.lateness(500s, answer(100s, 2))
+  _ = judge.lateness(500s, timer(100s, 0, :resumed))
+  expect judge.lateness(539s, timer(140s, 0, :expired)) == -1s
+}
