@@ -52,9 +52,9 @@ pub fn Machine.suffer(edit self, now: Duration, fault: Fault) {
   match fault {
     :crash(length) => {
       ends = now + (length else forever)
-      match edit @power {
-        :on(running) => @power = :off(running.disk(), ends)
-        :off(_, until) => until = max(until, ends)
+      @power = match replace(edit @power, :off(Disk.new(), ends)) {
+        :on(running) => :off(running.crash(), ends)
+        :off(disk, until) => :off(disk, max(until, ends))
       }
     }
     :isolate(length) => @isolated_until = max(@isolated_until else now, now + (length else forever))
@@ -65,9 +65,10 @@ pub fn Machine.suffer(edit self, now: Duration, fault: Fault) {
 
 // Returns true if a crash has just ended.
 pub fn Machine.restart_if_due(edit self, now: Duration) -> Bool {
-  :off(disk, until) = @power else return false
+  :off(disk, until) = edit @power else return false
   if now < until { return false }
-  @power = :on(Server.boot(@id, @cluster_size, disk, @clock.reading(now), @rng.next()))
+  kept = replace(edit disk, Disk.new())
+  @power = :on(Server.boot(@id, @cluster_size, kept, @clock.reading(now), @rng.next()))
   true
 }
 

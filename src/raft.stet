@@ -81,6 +81,7 @@ fn election_timeout(edit rng: random.Rng) -> Duration {
 }
 
 pub fn Node.is_leader(self) -> Bool { @role is :leader(_) }
+pub fn Node.into_saved(take self) -> Saved<C> { @saved }
 pub fn Node.take_outbox(edit self) -> List<Message<C>> { replace(edit @outbox, []) }
 
 pub fn Node.pass_time(edit self, elapsed: Duration) {

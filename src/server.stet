@@ -50,7 +50,10 @@ pub fn Server.boot(
   }
 }
 
-pub fn Server.disk(self) -> Disk { Disk { saved: @node.saved, checkpoint: @checkpoint } }
+pub fn Server.crash(take self) -> Disk {
+  Disk { saved: @node.into_saved(), checkpoint: @checkpoint }
+}
+
 pub fn Server.kitchen(self) -> read Kitchen { @replica.kitchen }
 pub fn Server.take_outbox(edit self) -> List<Message> { @node.take_outbox() }
 

@@ -77,7 +77,7 @@ test "a restart rebuilds the same timeline from the checkpoint and the log" {
   timeline = copy rack.servers[0].kitchen().board.timeline
   expect timeline.last()?.wording() == "serve rice"
 
-  rack.servers[0] = Server.boot(0, 1, rack.servers[0].disk(), clock_of(0, rack.now), 1)
+  rack.servers[0] = Server.boot(0, 1, rack.servers[0].crash(), clock_of(0, rack.now), 1)
   expect rack.servers[0].kitchen().board.timeline.last()?.wording() == "rice: start boil"
   rack.run(3s, [0])
   expect rack.servers[0].kitchen().board.timeline == timeline

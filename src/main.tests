@@ -1,0 +1,73 @@
+// These tests run the real main on a simulated machine.
+import server/scenarios { CommandResult, run_command }
+
+fn with_tool(scene: fn()) {
+  scenarios.run(main, autostart: false, files: [("empty", "")], scene)
+}
+
+test "a failover is in the timeline, and makes the running timer late" with scenarios {
+  input = """
+    delay 10ms 10ms
+    step egg boil 6s
+    step toast grill 2s
+    at 0s skew s1 -3h
+    at 0s drift s2 -1.5%
+    at 0s crash leader
+    at 3s order 7 egg toast
+    at 4s crash leader for 2s
+    """
+  with_tool(() => {
+    expect run_command("-", input: input) == CommandResult {
+      stdout: """
+        true time   agreed    late  table  event
+          0:00.00                          * s1's clock is set back 3h0m0s
+          0:00.00                          * s2's clock runs 1.5% slow
+          0:00.00                          * a fault is meant for the leader, but there's none
+          0:01.22                          * s1 leads term 1, with its clock 3h0m0s behind
+          0:03.03  0:01.80  +0.03s  7      ordered egg, toast
+          0:03.03  0:01.80  +0.03s  7      egg: start boil
+          0:03.03  0:01.80  +0.03s  7      toast: hold grill
+          0:04.00                          * s1 crashes
+          0:05.82                          * s3 leads term 2, with its clock right
+          0:06.00                          * s1 restarts
+          0:08.82  0:05.80  +1.79s  7      toast: start grill
+          0:10.82  0:07.80  +1.79s  7      egg: finish boil
+          0:10.82  0:07.80   0.00s  7      toast: finish grill
+          0:10.82  0:07.80   0.00s  7      serve egg, toast
+
+        7 prompts, late by +0.03s at the median, from 0.00s to +1.79s.
+        Ended at 0:10.92, with agreed time at 0:07.90.
+
+        """,
+    }
+  })
+}
+
+test "a cluster that loses its majority for good exits with 1, and says what's undone"
+    with scenarios {
+  input = "step egg boil 6s\nat 3s order 7 egg\nat 4s crash s1\nat 4s isolate s2\nat 5s cancel 7"
+  with_tool(() => {
+    outcome = run_command("-", input: input)
+    expect outcome.exit_code == 1
+      and outcome.stderr == "kitchen: the servers stopped making progress\n"
+    expect outcome.stdout.contains("Gave up at 5:05.00")
+    expect outcome.stdout.ends_with("Table 7 wasn't served.\n1 request got no answer.\n")
+  })
+}
+
+test "an empty scenario has no prompts" with scenarios {
+  with_tool(() => {
+    expect run_command("empty").stdout
+      .ends_with("No prompts.\nEnded at 0:00.00, with agreed time at 0:00.00.\n")
+  })
+}
+
+test "bad input exits with 2" with scenarios {
+  with_tool(() => {
+    expect run_command("x")
+      == CommandResult { exit_code: 2, stderr: "kitchen: \"x\": no such file or folder\n" }
+    expect run_command("-", input: "\nat 0s order 7")
+      == CommandResult { exit_code: 2, stderr: "kitchen: line 2: expected order TABLE DISH...\n" }
+    expect run_command("empty --seed -1").exit_code == 2
+  })
+}

@@ -1,0 +1,24 @@
+#!/bin/sh
+# Runs the built program, $PROGRAM, on the scenarios that README.md shows.
+set -eu
+scenarios=$(dirname "$0")/../scenarios
+
+"$PROGRAM" "$scenarios/failover.txt" > first
+"$PROGRAM" - < "$scenarios/failover.txt" > second
+cmp first second
+grep -q 'leads term 3' first
+grep -q 'serve steak, fries' first
+
+# Each run has exactly one winner, and both sides win some.
+for seed in 1 2 3 4 5 6 7 8 9 10; do
+  "$PROGRAM" "$scenarios/race.txt" --seed "$seed" > race
+  [ "$(grep -c -e 'drop simmer' -e 'finish simmer' race)" = 1 ]
+  cat race >> races
+done
+grep -q 'drop simmer' races
+grep -q 'finish simmer' races
+
+code=0
+printf '\377' | "$PROGRAM" - 2> err || code=$?
+[ "$code" = 2 ]
+grep -q "isn't UTF-8" err
