@@ -18,7 +18,16 @@ pub fn Judge.new(take requests_made_at: List<Duration>) -> Judge { Judge { reque
 // Call this for every prompt, in order.
 pub fn Judge.lateness(edit self, shown: Duration, prompt: Prompt) -> Duration {
   due = @due(prompt)
-  @latest_by_table[prompt.table_name()] = Timing { shown, due, agreed: prompt.at }
+  var timing = Timing { shown, due, agreed: prompt.at }
+
+  // What follows from several expiries at once is due when the last of them was.
+  if prompt.news is :timer(_, :expired, _)
+      and @latest_by_table.get(prompt.table_name()) is some(previous)
+      and previous.agreed == prompt.at {
+    timing.due = max(due, previous.due)
+  }
+
+  @latest_by_table[prompt.table_name()] = timing
   @follow_timer(shown, prompt)
   shown - due
 }

@@ -41,3 +41,14 @@ test "a pause isn't lateness, even with an outage in it, and a fast clock is ear
   _ = judge.lateness(500s, timer(100s, 0, :resumed))
   expect judge.lateness(539s, timer(140s, 0, :expired)) == -1s
 }
+
+test "serving is due when the last timer was, whichever expiry is listed first" {
+  var judge = Judge.new([0s])
+  _ = judge.lateness(0s, answer(0s, 0))
+  _ = judge.lateness(0s, timer(0s, 0, :started))
+  _ = judge.lateness(2s, timer(0s, 1, :started))
+  first = each(0..2)
+  _ = judge.lateness(63s, timer(60s, first, :expired))
+  _ = judge.lateness(63s, timer(60s, 1 - first, :expired))
+  expect judge.lateness(63s, Prompt { at: 60s, news: :notice(:ready("7", [])) }) == 1s
+}
