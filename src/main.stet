@@ -1,6 +1,7 @@
 import cli
 import io
 import system
+import ./chaos
 import ./parser
 import ./report
 import ./scenario { server_name }
@@ -10,6 +11,7 @@ import ./simulation
 data Options {
   scenario: cli.FileOrDash,  // the scenario file, or - for standard input
   seed: u64 = 1,             // chooses the delays, losses and election timeouts
+  chaos: chaos.Interval?,    // adds a random fault about this often, such as 30s
 }
 
 Options is cli.Cli { scenario as "SCENARIO" }
@@ -33,7 +35,7 @@ fn main() -> u8 {
 
   text = bytes.utf8() else return stop(:bad_input, "the scenario isn't UTF-8")
   parsed = parser.parse(text) catch e { return stop(:bad_input, "line {e.number}: {e.message}") }
-  history = simulation.run(parsed, options.seed) catch e {
+  history = simulation.run(parsed, options.seed, options.chaos) catch e {
     return stop(:disagreement, "{server_name(e.server)} disagrees about prompt {e.position + 1}")
   }
 

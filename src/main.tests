@@ -69,5 +69,6 @@ test "bad input exits with 2" with scenarios {
     expect run_command("-", input: "\nat 0s order 7")
       == CommandResult { exit_code: 2, stderr: "kitchen: line 2: expected order TABLE DISH...\n" }
     expect run_command("empty --seed -1").exit_code == 2
+    expect run_command("empty --chaos 0s").exit_code == 2
   })
 }

@@ -1,5 +1,6 @@
 // Plays a scenario on simulated machines. The same scenario and seed always give the same history.
 import random
+import ./chaos { Chaos, Interval }
 import ./history { Event, History, Incident }
 import ./machine { Machine }
 import ./network { Network }
@@ -21,6 +22,7 @@ type World {
   next_wake: Duration = stopwatch.reading_interval,
   machines: List<Machine>,
   network: Network<Packet>,
+  chaos: Chaos?,
   terminal: Terminal = Terminal.new(),
   screen: Screen,
   events: List<Event> = [],
@@ -31,11 +33,13 @@ type World {
 }
 
 // Fails if two servers ever derive different prompts.
-pub fn run(scenario: Scenario, seed: u64) -> History uses nothing {
+pub fn run(scenario: Scenario, seed: u64, chaos_interval: Interval? = none) -> History
+    uses nothing {
   var rng = random.new(seed)
   var world = World {
     machines: List.filled_by(scenario.servers, id => Machine.new(id, scenario.servers, rng.next())),
     network: Network.new<Packet>(scenario.network, rng.next()),
+    chaos: chaos_interval.map(interval => Chaos.new(interval, scenario.servers, rng.next())),
     screen: Screen.new(scenario.servers),
   }
 
@@ -109,6 +113,10 @@ fn World.leader(self) -> ServerId? {
 fn World.step(edit self) {
   @deliver_until(@next_wake)
   @next_wake += stopwatch.reading_interval
+  if edit @chaos is some(source) and source.poll(@now) is some((target, fault)) {
+    @strike(target, fault)
+  }
+
   for id in 0..@machines.size {
     if @machines[id].restart_if_due(@now) {
       @note(:restarted(id))
@@ -164,13 +172,16 @@ fn World.follow_up(edit self, id: ServerId) {
     @note(:elected(id, term, @machines[id].clock_error(@now)))
   }
 
-  if not @machines[id].is_reachable() { return }
-  for message in take outbox { @network.send(@now, :peer(message)) }
+  if @machines[id].is_reachable() {
+    for message in take outbox { @network.send(@now, :peer(message)) }
+  }
+
   @update_screen(id)
 }
 
+// The screen is wired to each server, so a prompt is shown the moment that it's committed.
 fn World.update_screen(edit self, id: ServerId) {
-  running = @machines[id].server() else panic("a reachable machine is on")
+  running = @machines[id].server() else return
   board = running.kitchen().board
   already_shown = @screen.shown.size
   @screen.report(id, board.timeline)

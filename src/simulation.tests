@@ -1,5 +1,6 @@
 import ./parser
 import ./prompts { Prompt }
+import ./requests { Control }
 
 const menu = """
   step steak sear 8s
@@ -85,4 +86,80 @@ test "a long step or a dish that stays paused isn't a stall" {
 test "a fault misses if it's for the leader and there's none" {
   expect play("at 0s crash leader").events
     == [Event { at: 0s, sight: :incident(:missed(:crash(none))) }]
+}
+
+type TableNumber = Int where 1 <= it <= 2
+type Dish = steak | salad
+type Wish = order(Dish) | control(Control, Dish?)
+type Tenths = Int where 0 <= it <= 300
+type Wishes = List<(Tenths, TableNumber, Wish)> where it.size <= 12
+type Servers = Int where 1 <= it <= 5
+type Loss = Int where 0 <= it <= 30
+
+fn service(wishes: Wishes) -> Text {
+  var text = "at 0s order 1 steak salad\nat 5s order 2 steak steak\n"
+  for (tenths, table_number, wish) in wishes {
+    text.add(match wish {
+      :order(dish) => "at {tenths}00ms order {table_number} {dish.name}\n"
+      :control(control, dish) =>
+        "at {tenths}00ms {control.name} {table_number} {dish?.name else ""}\n"
+    })
+  }
+
+  text + "at 31s resume 1\nat 31s resume 2\n"
+}
+
+// A cook who follows the screen with a true stopwatch, and knows only the menu.
+fn check_as_a_cook(history: History) {
+  var on_heat = Map<Int, Duration>(), ended = Set<Int>(), finished = Set<Int>(), agreed = 0s
+  for (at, prompt) in shown(history) {
+    expect agreed <= prompt.at <= at + at / 50
+    agreed = prompt.at
+    :timer(id, change, task) = prompt.news else continue
+    expect not ended.has(id)
+    if change is :started {
+      expect not on_heat.has(id)
+
+      // A steak's timers are numbered in the menu's order.
+      if task.step == "rest" { expect finished.has(id - 1) and finished.has(id - 2) }
+    }
+
+    match change {
+      :held => {}
+      :started | :resumed => on_heat.get_or_insert(id, 0s) -= at
+      :paused => on_heat.get_or_insert(id, 0s) += at
+      :canceled => ended.add(id)
+      :expired => {
+        ended.add(id)
+        finished.add(id)
+
+        // Each time that a step is put on the heat, the leader may be a backlog and a tick ahead.
+        spells = shown(history)
+          .count(((_, told)) => told.news is :timer(timer, :started | :resumed, _) and timer == id)
+        expect on_heat.get(id) is some(time)
+          and time + at >= task.length - task.length / 50 - spells * 1100ms
+      }
+    }
+  }
+
+  expect on_heat.all((id, _) => ended.has(id))
+}
+
+test "under chaos, servers agree, every request is answered, and no step is cut short" (
+  wishes: Wishes,
+  servers: Servers,
+  loss: Loss,
+  seed: u64,
+) {
+  text =
+    "{menu}\nservers {servers}\nloss {loss}%\nduplicates 10%\ndelay 1ms 150ms\n{service(wishes)}"
+  history = run(parser.parse(text), seed, 3s)
+  expect not history.is_stalled
+  answers = shown(history).filter_map(((_, prompt)) => prompt.answers())
+  expect answers == List.filled_by(wishes.size + 4, number => Size(number))
+  check_as_a_cook(history)
+}
+
+test "a lone server that's cut off still prompts on time" {
+  check_as_a_cook(play("servers 1\nat 3s order 7 steak\nat 4s isolate s1 for 20s"))
 }
