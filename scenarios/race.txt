@@ -5,4 +5,4 @@ delay 5ms 90ms
 step soup simmer 1m
 
 at 5s order 2 soup
-at 1m4.9s cancel 2 soup
+at 1m4.95s cancel 2 soup

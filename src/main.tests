@@ -23,20 +23,20 @@ test "a failover is in the timeline, and makes the running timer late" with scen
           0:00.00                          * s1's clock is set back 3h0m0s
           0:00.00                          * s2's clock runs 1.5% slow
           0:00.00                          * a fault is meant for the leader, but there's none
-          0:01.22                          * s1 leads term 1, with its clock 3h0m0s behind
-          0:03.03  0:01.80  +0.03s  7      ordered egg, toast
-          0:03.03  0:01.80  +0.03s  7      egg: start boil
-          0:03.03  0:01.80  +0.03s  7      toast: hold grill
+          0:01.24                          * s1 leads term 1, with its clock 3h0m0s behind
+          0:03.03  0:01.70  +0.03s  7      ordered egg, toast
+          0:03.03  0:01.70  +0.03s  7      egg: start boil
+          0:03.03  0:01.70  +0.03s  7      toast: hold grill
           0:04.00                          * s1 crashes
-          0:05.82                          * s3 leads term 2, with its clock right
+          0:05.66                          * s3 leads term 2, with its clock right
           0:06.00                          * s1 restarts
-          0:08.82  0:05.80  +1.79s  7      toast: start grill
-          0:10.82  0:07.80  +1.79s  7      egg: finish boil
-          0:10.82  0:07.80   0.00s  7      toast: finish grill
-          0:10.82  0:07.80   0.00s  7      serve egg, toast
+          0:08.66  0:05.70  +1.63s  7      toast: start grill
+          0:10.66  0:07.70  +1.63s  7      egg: finish boil
+          0:10.66  0:07.70   0.00s  7      toast: finish grill
+          0:10.66  0:07.70   0.00s  7      serve egg, toast
 
-        7 prompts, late by +0.03s at the median, from 0.00s to +1.79s.
-        Ended at 0:10.92, with agreed time at 0:07.90.
+        7 prompts, late by +0.03s at the median, from 0.00s to +1.63s.
+        Ended at 0:10.76, with agreed time at 0:07.80.
 
         """,
     }

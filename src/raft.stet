@@ -1,4 +1,4 @@
-// The rules by which the servers agree on one log: Raft, with a fixed set of servers.
+// The rules by which the servers agree on one log: Raft, with pre-votes and a fixed set of servers.
 //
 // A node has no clock and no network. It's told how much time has passed and which messages came,
 // and it leaves its own in an outbox. Whoever runs it has to write `saved` to disk before sending
@@ -23,6 +23,8 @@ pub data Saved<C> { term: Term = 0, voted_for: ServerId? = none, log: List<Entry
 pub data Prefix { last_term: Term, size: Size }
 
 pub type Body<C> =
+  | ask_for_pre_vote(whole_log: Prefix)
+  | pre_vote
   | ask_for_vote(whole_log: Prefix)
   | vote
   | append(after: Prefix, entries: List<Entry<C>>, committed: Size)
@@ -36,7 +38,13 @@ pub data Message<C> { from: ServerId, to: ServerId, term: Term, body: Body<C> }
 // on.
 data Progress { matched: Size, next: Size }
 
-type Role = follower | candidate(voters: Set<ServerId>) | leader(followers: List<Progress>)
+// A hopeful asks whether it could win before it begins a term. Otherwise a server that had been cut
+// off would depose a good leader on its return, and agreed time would stop for an election.
+type Role =
+  | follower
+  | hopeful(backers: Set<ServerId>)
+  | candidate(voters: Set<ServerId>)
+  | leader(followers: List<Progress>)
 
 pub type Node<C: Copy + Owned> {
   pub readonly id: ServerId,
@@ -44,8 +52,10 @@ pub type Node<C: Copy + Owned> {
   pub readonly saved: Saved<C>,
   pub readonly committed: Size = 0,  // This many entries are known to be final.
   role: Role = :follower,
-  // A leader sends a heartbeat when this runs out, and others stand for election.
+  // A leader sends a heartbeat when this runs out, and others seek election.
   countdown: Duration,
+  // It gives no pre-vote until this runs out, as it has heard from a leader.
+  loyalty: Duration = 0s,
   rng: random.Rng,
   outbox: List<Message<C>> = [],
 }
@@ -86,8 +96,9 @@ pub fn Node.take_outbox(edit self) -> List<Message<C>> { replace(edit @outbox, [
 
 pub fn Node.pass_time(edit self, elapsed: Duration) {
   @countdown -= elapsed
+  @loyalty -= elapsed
   if @countdown > 0s { return }
-  if @is_leader() { @send_to_followers() } else { @stand_for_election() }
+  if @is_leader() { @send_to_followers() } else { @seek_backing() }
 }
 
 // The command may still be lost, until it's committed.
@@ -99,12 +110,17 @@ pub fn Node.propose(edit self, take command: C) {
 
 pub fn Node.receive(edit self, message: Message<C>) {
   if message.term < @saved.term {
-    if message.body is :ask_for_vote(_) | :append(_, _, _) { @send(message.from, :outdated) }
+    if message.body is :ask_for_pre_vote(_) | :ask_for_vote(_) | :append(_, _, _) {
+      @send(message.from, :outdated)
+    }
+
     return
   }
 
   if message.term > @saved.term { @enter_term(message.term) }
   match message.body {
+    :ask_for_pre_vote(whole_log) => @consider_hopeful(message.from, whole_log)
+    :pre_vote => @count_pre_vote(message.from)
     :ask_for_vote(whole_log) => @consider_candidate(message.from, whole_log)
     :vote => @count_vote(message.from)
     :append(after, entries, committed) => @follow(message.from, after, entries, committed)
@@ -133,6 +149,34 @@ fn Node.enter_term(edit self, term: Term) {
   @role = :follower
 }
 
+// A server whose log is behind this one might lack a committed entry, and so mustn't lead.
+fn Node.is_ahead_of(self, theirs: Prefix) -> Bool {
+  ours = @prefix(@saved.log.size)
+  (ours.last_term, ours.size) > (theirs.last_term, theirs.size)
+}
+
+fn Node.seek_backing(edit self) {
+  @role = :hopeful(Set())
+  @countdown = election_timeout(edit @rng)
+  for peer in 0..@cluster_size {
+    if peer != @id { @send(peer, :ask_for_pre_vote(@prefix(@saved.log.size))) }
+  }
+
+  @count_pre_vote(@id)
+}
+
+fn Node.consider_hopeful(edit self, hopeful: ServerId, theirs: Prefix) {
+  has_leader = @is_leader() or @loyalty > 0s
+  if not has_leader and not @is_ahead_of(theirs) { @send(hopeful, :pre_vote) }
+}
+
+fn Node.count_pre_vote(edit self, backer: ServerId) {
+  :hopeful(backers) = edit @role else return
+  backers.add(backer)
+  pre_votes = backers.size
+  if @is_majority(pre_votes) { @stand_for_election() }
+}
+
 fn Node.stand_for_election(edit self) {
   @saved.term += 1
   @saved.voted_for = @id
@@ -146,9 +190,7 @@ fn Node.stand_for_election(edit self) {
 }
 
 fn Node.consider_candidate(edit self, candidate: ServerId, theirs: Prefix) {
-  // A candidate whose log is behind this one might lack a committed entry.
-  ours = @prefix(@saved.log.size)
-  if (theirs.last_term, theirs.size) < (ours.last_term, ours.size) { return }
+  if @is_ahead_of(theirs) { return }
   if @saved.voted_for is some(chosen) and chosen != candidate { return }
   @saved.voted_for = candidate
   @countdown = election_timeout(edit @rng)
@@ -215,6 +257,7 @@ fn Node.note_mismatch(edit self, peer: ServerId, retry_from: Size) {
 fn Node.follow(edit self, leader: ServerId, after: Prefix, entries: [Entry<C>], committed: Size) {
   @role = :follower
   @countdown = election_timeout(edit @rng)
+  @loyalty = shortest_election_timeout
   if after.size > @saved.log.size or @prefix(after.size) != after {
     @send(leader, :mismatched(min(after.size - 1, @saved.log.size)))
     return

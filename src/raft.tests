@@ -45,6 +45,12 @@ fn Cluster.time_out(edit self, id: ServerId) {
   @check(id)
 }
 
+// Skips the pre-vote, which Raft's promises mustn't depend on.
+fn Cluster.stand(edit self, id: ServerId) {
+  @nodes[id].stand_for_election()
+  @check(id)
+}
+
 fn Cluster.restart(edit self, id: ServerId) {
   @nodes[id] = Node.new(id, @nodes.size, @nodes[id].saved, u64(id))
 }
@@ -63,7 +69,7 @@ fn Cluster.settle(edit self, connected: [Int]) {
 }
 
 fn Cluster.elect(edit self, id: ServerId, connected: [Int]) {
-  @time_out(id)
+  @stand(id)
   @settle(connected)
 }
 
@@ -96,6 +102,25 @@ test "a leader that was cut off steps down when it hears of a later term" {
   cluster.time_out(0)
   cluster.settle([0, 2])
   expect cluster.nodes.map(node => node.is_leader()) == [false, true, false]
+}
+
+test "a follower that was cut off doesn't depose the leader when it returns" {
+  var cluster = Cluster.new(3)
+  cluster.elect(0, [0, 1, 2])
+  for _ in 0..5 {
+    cluster.time_out(2)
+    cluster.settle([2])
+  }
+
+  cluster.time_out(2)
+  cluster.settle([0, 1, 2])
+  expect cluster.nodes[0].is_leader() and cluster.nodes.all(node => node.saved.term == 1)
+
+  // It's backed once another follower has missed the leader too.
+  cluster.nodes[1].pass_time(shortest_election_timeout)
+  cluster.time_out(2)
+  cluster.settle([1, 2])
+  expect cluster.nodes[2].is_leader()
 }
 
 test "a command is committed only once a majority has it" {
@@ -138,8 +163,7 @@ test "an earlier term's entry isn't committed just because a majority has it" {
   for _ in 0..entries_per_message { cluster.propose(0) }
   cluster.settle([0])
   cluster.restart(0)
-  cluster.elect(0, [0])
-  cluster.time_out(0)
+  cluster.stand(0)
   while cluster.nodes[1].saved.log.size <= entries_per_message {
     message = cluster.in_flight.remove(0)
     if message.to != 2 { cluster.deliver(message) }
@@ -160,7 +184,8 @@ fn Cluster.misbehave(edit self, edit rng: random.Rng) {
   match rng.below(100) {
     0..=3 => @time_out(id)
     4..=5 => @restart(id)
-    6..=20 => if @nodes[id].is_leader() { @propose(id) }
+    6 => @stand(id)
+    7..=21 => if @nodes[id].is_leader() { @propose(id) }
     else => {
       if @in_flight.is_empty() { return }
       at = rng.below(@in_flight.size)
@@ -181,7 +206,8 @@ test "Raft's promises hold on a hostile network" (size: ClusterSize, seed: u64) 
   var id = 0
   while not cluster.nodes[id].is_leader() {
     id = rng.below(size)
-    cluster.elect(id, everyone)
+    cluster.time_out(id)
+    cluster.settle(everyone)
   }
 
   cluster.propose(id)

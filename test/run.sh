@@ -6,7 +6,7 @@ scenarios=$(dirname "$0")/../scenarios
 "$PROGRAM" "$scenarios/failover.txt" > first
 "$PROGRAM" - < "$scenarios/failover.txt" > second
 cmp first second
-grep -q 'leads term 3' first
+[ "$(grep -c 'leads term' first)" = 3 ]
 grep -q 'serve steak, fries' first
 
 # Each run has exactly one winner, and both sides win some.
