@@ -181,6 +181,16 @@ test "a step that ties with a paused dish waits for it" {
     .ends_with("7 salad: finish toss\n7 salad/2: finish toss\n7 serve salad, salad/2")
 }
 
+test "a paused dish that's canceled no longer holds its table" {
+  var kitchen = Kitchen.new()
+  kitchen.ask(:order([salad]))
+  kitchen.ask(:control(:pause, "salad"))
+  kitchen.ask(:order([salad]))
+  kitchen.ask(:control(:cancel, "salad"))
+  kitchen.wait(2)
+  expect kitchen.told().ends_with("2 serve salad/2")
+}
+
 type Seconds = Int where 1 <= it <= 9
 
 // Bit n of `needs` says whether the step needs step n, if that's an earlier one.

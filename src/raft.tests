@@ -156,6 +156,22 @@ test "an old leader's uncommitted commands are replaced, and it catches up" {
   expect cluster.commands(0) == List.filled_by(250, i => i + 4)
 }
 
+test "half of an even cluster can't commit" {
+  var cluster = Cluster.new(4)
+  cluster.elect(0, [0, 1, 2])
+  cluster.propose(0)
+  cluster.settle([0, 1])
+  expect cluster.commands(0).is_empty()
+}
+
+test "a leader's commits don't cover a follower's entries past those that it sent" {
+  log: List<Entry<Int>> = [Entry { term: 1, command: 10 }, Entry { term: 1, command: 11 }]
+  var node = Node.new(0, 3, Saved { term: 1, log }, 1)
+  body: Body<Int> = :append(Prefix { last_term: 1, size: 1 }, [], 2)
+  node.receive(Message { from: 1, to: 0, term: 2, body })
+  expect node.committed == 1
+}
+
 // This is figure 8 of the Raft paper.
 test "an earlier term's entry isn't committed just because a majority has it" {
   var cluster = Cluster.new(3)
