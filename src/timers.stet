@@ -75,6 +75,20 @@ pub type Board {
   claim tells_each_cancellation_once(@timeline, @timers)
   claim starts_follow_needs(@timeline, @timers)
 
+  // A step keeps the needs that it was ordered with, and only passing time uses up its timer.
+  claim every method {
+    @timers.size >= old @timers.size
+      and every id, was in old @timers { @timers[id].needs == was.needs }
+  }
+
+  claim every method except [advance] {
+    every id, was in old @timers {
+      id < @timers.size
+        and @timers[id].left == was.left
+        and (@timers[id].phase is :expired) == (was.phase is :expired)
+    }
+  }
+
   claim every id, timer in @timers {
     every need in timer.needs { need < id }
   }
