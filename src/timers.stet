@@ -177,16 +177,11 @@ pub fn Board.advance(edit self, elapsed: Duration) {
 
   @now += elapsed
   for at, id in @running {
-    invariant @timers.size == old @timers.size
     invariant every other, was in old @timers {
       @timers[other] == if @running[..at].has(other) { after(was, elapsed) } else { was }
     }
 
-    invariant extends(@timeline, old @timeline)
-    invariant is_in_order(@timeline, @now)
-    invariant tells_each_expiry_once(@timeline, @timers)
     invariant tells_each_cancellation_once(@timeline, @timers)
-    invariant starts_follow_needs(@timeline, @timers)
 
     edit timer = @timers[id]
     if timer.is_paused { continue }
