@@ -19,3 +19,29 @@
 6. A wrong clock never takes food off early: setting a server's clock, or electing a leader whose
    clock is hours out, doesn't move agreed time by that much.
 7. A table's dishes finish together, unless someone pauses one or orders it too late.
+
+## Other rules
+- Drift can't be detected, so a leader whose clock runs 2% fast ends timers 2% early. Likewise, a
+  clock that's set forward by 80ms or less looks like time passing.
+- Apart from that, a step can end up to 1.1s early for each time that it's started or resumed. That
+  takes a slow commit, since a leader may have ten entries uncommitted. Usually it's under 0.2s.
+- A step starts at the last moment that doesn't delay its table. One that could start sooner is
+  announced as held, once. Stoves and cooks are unlimited, and tables never wait for each other.
+- An order for a table that's still cooking joins it, and steps that haven't started wait for it.
+  Once a table has been served, its next order begins afresh.
+- A pause stops a dish's timers, and holds any other step that would get ahead of it. Steps that are
+  already running go on. Pausing or resuming twice changes nothing, and a table's pause doesn't
+  cover dishes that are ordered later.
+- A pause, resume or cancellation is refused if the table has no open order, has no such dish, or
+  the dish is already finished or canceled.
+- Requests come from one terminal, which sends one at a time and repeats it until it's answered. So
+  they're carried out once each, in the order that they were made.
+- The cooks' screen is wired to every server, and isn't on the simulated network. A prompt is shown
+  when the first server applies its entry.
+- A crash keeps a server's log, term, vote and last checkpoint. Disks never fail.
+- A fault that's meant for the leader does nothing if there's none, and the timeline says so.
+- Elections time out after 1s to 2s, so the first leader comes about then, and a network with round
+  trips of over a second loses agreed time or elects nobody.
+- A run ends when every line has been played, every request is answered and no timer is counting
+  down, even if a table is left paused. It gives up after 5 minutes without progress, counted from
+  the end of the scenario's last outage that has an end.
