@@ -74,16 +74,18 @@ spec fn keeps_its_word<C>(was: Saved<C>, now: Saved<C>) -> Bool {
     or (now.term == was.term and (was.voted_for is none or now.voted_for == was.voted_for))
 }
 
+// `committed` is how many of the saved entries were known to be final before the crash.
 pub fn Node.new<C: Copy + Owned>(
   id: ServerId,
   cluster_size: Size,
   take saved: Saved<C>,
   seed: u64,
+  committed: Size = 0,
 ) -> Node<C> {
-  require id < cluster_size
+  require id < cluster_size, committed <= saved.log.size
 
   var rng = random.new(seed)
-  Node { id, cluster_size, saved, countdown: election_timeout(edit rng), rng }
+  Node { id, cluster_size, saved, committed, countdown: election_timeout(edit rng), rng }
 }
 
 fn election_timeout(edit rng: random.Rng) -> Duration {

@@ -43,7 +43,7 @@ pub fn Server.boot(
 ) -> Server {
   Disk { saved, checkpoint } = take disk
   Server {
-    node: Node.new(id, cluster_size, saved, seed),
+    node: Node.new(id, cluster_size, saved, seed, committed: checkpoint.applied),
     stopwatch: Stopwatch.new(clock),
     replica: checkpoint,
     checkpoint,

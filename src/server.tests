@@ -67,6 +67,13 @@ test "a leader that's cut off piles up no more than a second" {
   expect (rack.servers[leader].node.saved.log.size - logged) * tick == 1s
 }
 
+test "a restarted server knows that the entries in its checkpoint are committed" {
+  var rack = Rack.new(1)
+  rack.run(70s, [0])
+  restarted = Server.boot(0, 1, rack.servers[0].crash(), clock_of(0, rack.now), 1)
+  expect restarted.replica.applied == 600 and restarted.node.committed == 600
+}
+
 test "a restart rebuilds the same timeline from the checkpoint and the log" {
   var rack = Rack.new(1)
   rack.run(2s, [0])
