@@ -2,7 +2,7 @@
 import ./prompts { Refusal }
 import ./requests { Request }
 import ./ticket { Ticket }
-import ./timers { Board }
+import ./timers { Board, extends }
 
 pub type Elapsed = Duration where it > 0s
 
@@ -24,6 +24,8 @@ pub fn Kitchen.apply(edit self, command: Command) uses nothing {
     :request(_) => old @board.now
   }
 
+  claim extends(@board.timeline, old @board.timeline)
+
   match command {
     :elapse(elapsed) => @board.advance(elapsed)
     :request(request) => {
@@ -35,6 +37,13 @@ pub fn Kitchen.apply(edit self, command: Command) uses nothing {
   }
 
   @open_tickets.retain((_, open) => open.schedule(edit @board))
+}
+
+// `apply` in the form that claims can call. To a proof, it's none if that call wouldn't return.
+pub fn Kitchen.after(self, command: Command) -> Kitchen? {
+  var next = copy self
+  next.apply(command)
+  next
 }
 
 fn Kitchen.carry_out(edit self, request: Frozen<Request>) {

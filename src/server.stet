@@ -4,6 +4,7 @@ import ./kitchen { Command, Kitchen }
 import ./raft { Node, Saved, ServerId }
 import ./requests { Request }
 import ./stopwatch { Stopwatch }
+import ./timers { extends }
 
 // Time goes into the log in equal ticks. A step's length is a whole number of them, so no timer
 // overshoots, and a table's dishes end on the same one.
@@ -17,12 +18,42 @@ const longest_backlog = 10
 const checkpoint_interval = 600
 
 pub type Message = raft.Message<Command>
+pub type Entry = raft.Entry<Command>
+
+// The kitchen that comes of applying these entries to a new one, once each and in order. It's none
+// only if one of them would panic.
+pub spec fn replay(entries: [Entry]) -> Kitchen? {
+  last = entries.last() else return Kitchen.new()
+  before = try replay(entries[..entries.size - 1])
+  if last.command is some(command) { before.after(command) } else { before }
+}
+
+// A kitchen that's behind another on the same log, as after a restart, has told the cooks the start
+// of what that one has.
+pub proof fn later_entries_only_add(entries: [Entry], size: Int) {
+  require 0 <= size <= entries.size
+  decreases entries.size
+  claim if replay(entries) is some(later) {
+    replay(entries[..size]) is some(earlier)
+      and extends(later.board.timeline, earlier.board.timeline)
+      and later.board.now >= earlier.board.now
+  }
+
+  if size < entries.size { later_entries_only_add(entries[..entries.size - 1], size) }
+}
 
 // The kitchen after the log's first `applied` entries.
 data Replica { kitchen: Kitchen = Kitchen.new(), applied: Size = 0 }
 
+spec fn is_replay_of(replica: Replica, log: [Entry]) -> Bool {
+  replica.applied <= log.size
+    and replay(log[..replica.applied]) is some(expected)
+    and identical(replica.kitchen, expected)
+}
+
 // What survives a crash.
 pub type Disk { saved: Saved<Command>, checkpoint: Replica }
+  claim is_replay_of(@checkpoint, @saved.log)
 
 pub fn Disk.new() -> Disk { Disk { saved: Saved {}, checkpoint: Replica {} } }
 
@@ -33,6 +64,9 @@ pub type Server {
   replica: Replica,
   checkpoint: Replica,
 }
+  // Its kitchen is exactly its committed entries, and its checkpoint is the first so many of them.
+  claim @replica.applied == @node.committed and is_replay_of(@replica, @node.saved.log)
+  claim @checkpoint.applied <= @node.committed and is_replay_of(@checkpoint, @node.saved.log)
 
 pub fn Server.boot(
   id: ServerId,
@@ -69,32 +103,35 @@ pub fn Server.wake(edit self, clock: Moment) {
     @node.propose(:elapse(tick))
   }
 
-  @apply_committed()
+  apply_committed(@node, edit @replica, edit @checkpoint)
 }
 
 pub fn Server.receive(edit self, message: Message) {
   @node.receive(message)
-  @apply_committed()
+  apply_committed(@node, edit @replica, edit @checkpoint)
 }
 
 // A request is dropped unless this server can log it, so its sender has to repeat it.
 pub fn Server.submit(edit self, take request: Frozen<Request>) {
   if @can_append() { @node.propose(:request(request)) }
-  @apply_committed()
+  apply_committed(@node, edit @replica, edit @checkpoint)
 }
 
 fn Server.can_append(self) -> Bool {
   @node.is_leader() and @node.saved.log.size - @node.committed < longest_backlog
 }
 
-fn Server.apply_committed(edit self) {
-  while @replica.applied < @node.committed {
-    if @node.saved.log[@replica.applied].command is some(command) {
-      @replica.kitchen.apply(command)
-    }
+fn apply_committed(node: Node<Command>, edit replica: Replica, edit checkpoint: Replica) {
+  proved require replica.applied <= node.committed and is_replay_of(replica, node.saved.log)
+  claim replica.applied == node.committed and is_replay_of(replica, node.saved.log)
+  claim identical(checkpoint, old checkpoint) or identical(checkpoint, replica)
 
-    @replica.applied += 1
+  while replica.applied < node.committed {
+    invariant replica.applied <= node.committed and is_replay_of(replica, node.saved.log)
+
+    if node.saved.log[replica.applied].command is some(command) { replica.kitchen.apply(command) }
+    replica.applied += 1
   }
 
-  if @replica.applied - @checkpoint.applied >= checkpoint_interval { @checkpoint = @replica }
+  if replica.applied - checkpoint.applied >= checkpoint_interval { checkpoint = copy replica }
 }

@@ -5,7 +5,7 @@
 // start time is ever stored, and so nothing has to be planned again when an order changes.
 import ./prompts { Refusal, Task, TimerId }
 import ./requests { Control, Recipe }
-import ./timers { Board }
+import ./timers { Board, extends }
 
 // `following` is the length of the longest chain of steps that wait for this one.
 type Stage { id: TimerId, following: Duration }
@@ -17,7 +17,7 @@ pub fn Ticket.new(take table_name: Text) -> Ticket { Ticket { table_name } }
 
 // Returns the dish's name, which is "steak" for a table's first steak and "steak/2" for its second.
 pub fn Ticket.add(edit self, edit board: Board, recipe: Recipe) -> Text {
-  claim board.now == old board.now
+  claim board.now == old board.now and extends(board.timeline, old board.timeline)
 
   earlier = @dishes.count(dish => dish.recipe_name == recipe.name)
   name = if earlier == 0 { "{recipe.name}" } else { "{recipe.name}/{earlier + 1}" }
@@ -63,7 +63,7 @@ pub fn Ticket.select(self, board: Board, name: Text?) -> List<Text> {
 }
 
 pub fn Ticket.control(self, edit board: Board, control: Control, names: [Text]) {
-  claim board.now == old board.now
+  claim board.now == old board.now and extends(board.timeline, old board.timeline)
 
   for dish in @dishes {
     if not names.has(dish.name) { continue }
@@ -101,7 +101,7 @@ fn Ticket.has_paused_step(self, board: Board, lead: Duration) -> Bool {
 // Starts the steps that are due, and holds those that could start but would finish too soon.
 // Returns false once the table has been served.
 pub fn Ticket.schedule(self, edit board: Board) -> Bool {
-  claim board.now == old board.now
+  claim board.now == old board.now and extends(board.timeline, old board.timeline)
 
   longest = @longest_lead(board) else {
     cooked = @dishes.filter(dish => dish.is_cooked(board))

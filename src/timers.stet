@@ -26,7 +26,7 @@ spec fn times_told(timeline: [Prompt], id: Int, change: Change) -> Int {
 }
 
 // No prompt is ever changed or taken back.
-spec fn extends(timeline: [Prompt], earlier: [Prompt]) -> Bool {
+pub spec fn extends(timeline: [Prompt], earlier: [Prompt]) -> Bool {
   timeline.size >= earlier.size and timeline[..earlier.size] == earlier
 }
 
