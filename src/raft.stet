@@ -74,6 +74,17 @@ spec fn keeps_its_word<C>(was: Saved<C>, now: Saved<C>) -> Bool {
     or (now.term == was.term and (was.voted_for is none or now.voted_for == was.voted_for))
 }
 
+// A leader's log is as it was, apart from the opening entry if it has just been elected.
+spec fn keeps_log_if_leading<C: Copy + Owned>(was: Node<C>, now: Node<C>) -> Bool {
+  opening = Entry<C> { term: now.saved.term, command: none }
+  if now.is_leader() {
+    identical(
+      now.saved.log,
+      if was.is_leader() { was.saved.log } else { was.saved.log + [opening] },
+    )
+  }
+}
+
 // `committed` is how many of the saved entries were known to be final before the crash.
 pub fn Node.new<C: Copy + Owned>(
   id: ServerId,
@@ -93,10 +104,14 @@ fn election_timeout(edit rng: random.Rng) -> Duration {
 }
 
 pub fn Node.is_leader(self) -> Bool { @role is :leader(_) }
+pub spec fn Node.is_follower(self) -> Bool { @role is :follower }
 pub fn Node.into_saved(take self) -> Saved<C> { @saved }
 pub fn Node.take_outbox(edit self) -> List<Message<C>> { replace(edit @outbox, []) }
 
 pub fn Node.pass_time(edit self, elapsed: Duration) {
+  claim keeps_log_if_leading(old self, self)
+  claim if (old self).is_leader() { @is_leader() }
+
   @countdown -= elapsed
   @loyalty -= elapsed
   if @countdown > 0s { return }
@@ -111,6 +126,10 @@ pub fn Node.propose(edit self, take command: C) {
 }
 
 pub fn Node.receive(edit self, message: Message<C>) {
+  claim keeps_log_if_leading(old self, self)
+  claim if (old self).is_leader() { @is_leader() or @is_follower() }
+  claim if (old self).is_follower() { @is_follower() }
+
   if message.term < @saved.term {
     if message.body is :ask_for_pre_vote(_) | :ask_for_vote(_) | :append(_, _, _) {
       @send(message.from, :outdated)

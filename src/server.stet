@@ -3,7 +3,7 @@
 import ./kitchen { Command, Kitchen }
 import ./raft { Node, Saved, ServerId }
 import ./requests { Request }
-import ./stopwatch { Stopwatch }
+import ./stopwatch { Stopwatch, time_between }
 import ./timers { extends }
 
 // Time goes into the log in equal ticks. A step's length is a whole number of them, so no timer
@@ -57,16 +57,44 @@ pub type Disk { saved: Saved<Command>, checkpoint: Replica }
 
 pub fn Disk.new() -> Disk { Disk { saved: Saved {}, checkpoint: Replica {} } }
 
+// The time in these entries, in microseconds.
+spec fn time_in(entries: [Entry]) -> Int {
+  entries.sum(entry => if entry.command is some(:elapse(elapsed)) { elapsed.micros() } else { 0 })
+}
+
+// A leader was elected with `inherited` entries, and has since measured this many microseconds.
+spec data Tenure { inherited: Int = 0, measured: Int = 0 }
+
 pub type Server {
   pub readonly node: Node<Command>,
   stopwatch: Stopwatch,
   unlogged: Duration = 0s,  // Time that this leader has measured, but that isn't yet a whole tick.
   replica: Replica,
   checkpoint: Replica,
+  tenure: ProofOnly<Tenure> = proof_only(Tenure {}),
 }
   // Its kitchen is exactly its committed entries, and its checkpoint is the first so many of them.
   claim @replica.applied == @node.committed and is_replay_of(@replica, @node.saved.log)
   claim @checkpoint.applied <= @node.committed and is_replay_of(@checkpoint, @node.saved.log)
+
+  // A leader has logged no more time than it measured, in the laps that ended after its election.
+  claim if @node.is_leader() {
+    0 <= @tenure.inherited <= @node.saved.log.size
+      and time_in(@node.saved.log[@tenure.inherited..]) + @unlogged.micros() <= @tenure.measured
+  }
+
+  claim every method except [wake] {
+    @stopwatch == old @stopwatch
+      and (not @node.is_leader() or @tenure == (old self).tenure_if_leading())
+  }
+
+  // What a deposed leader hadn't logged is gone before it can stand again.
+  claim 0s <= @unlogged < tick and (@unlogged == 0s or @node.is_leader() or @node.is_follower())
+
+// Its tenure so far, or the one that would begin if it were elected now.
+spec fn Server.tenure_if_leading(self) -> Tenure {
+  if @node.is_leader() { @tenure } else { Tenure { inherited: @node.saved.log.size } }
+}
 
 pub fn Server.boot(
   id: ServerId,
@@ -93,6 +121,22 @@ pub fn Server.take_outbox(edit self) -> List<Message> { @node.take_outbox() }
 
 // Call this every `stopwatch.reading_interval`.
 pub fn Server.wake(edit self, clock: Moment) {
+  spec measured = time_between(old @stopwatch.last_reading, clock).micros()
+  spec was = (old self).tenure_if_leading()
+  spec tenure = if old @node.is_leader() {
+    Tenure { ..was, measured: was.measured + measured }
+  } else {
+    was
+  }
+
+  claim @tenure == tenure and @stopwatch.last_reading == clock
+
+  // A leader with no backlog loses none of it.
+  claim if (old self).can_append() {
+    time_in(@node.saved.log) + @unlogged.micros()
+      == time_in(old @node.saved.log) + (old @unlogged).micros() + measured
+  }
+
   lap = @stopwatch.lap(clock)
 
   // A new leader counts from its election. It can't know how long there was no leader.
@@ -103,10 +147,12 @@ pub fn Server.wake(edit self, clock: Moment) {
     @node.propose(:elapse(tick))
   }
 
+  @tenure = proof_only(tenure)
   apply_committed(@node, edit @replica, edit @checkpoint)
 }
 
 pub fn Server.receive(edit self, message: Message) {
+  @tenure = proof_only(@tenure_if_leading())
   @node.receive(message)
   apply_committed(@node, edit @replica, edit @checkpoint)
 }

@@ -4,19 +4,22 @@
 pub const reading_interval = 20ms
 const longest_lap = 100ms
 
-pub type Stopwatch { last_reading: Moment }
+pub type Stopwatch { pub readonly last_reading: Moment }
 
 pub fn Stopwatch.new(reading: Moment) -> Stopwatch { Stopwatch { last_reading: reading } }
+
+// A clock that runs normally is counted in full, whatever time of day it shows, and one that has
+// jumped isn't counted at all.
+pub spec fn time_between(earlier: Moment, later: Moment) -> Duration {
+  if earlier <= later and later - earlier <= 100ms { later - earlier } else { 0s }
+}
 
 // Returns the time since the last reading. A lap in which the clock was set counts for nothing,
 // since a late prompt is safer than an early one.
 pub fn Stopwatch.lap(edit self, reading: Moment) -> Duration {
   // Whatever the clock says, time doesn't go backward or leap forward.
   claim 0s <= result <= 100ms
-
-  // A clock that runs normally is counted in full, whatever time of day it shows.
-  claim if 0s <= reading - old @last_reading <= 100ms { result == reading - old @last_reading }
-  claim @last_reading == reading
+  claim result == time_between(old @last_reading, reading) and @last_reading == reading
 
   lap = reading - replace(edit @last_reading, reading)
   if 0s <= lap <= longest_lap { lap } else { 0s }
