@@ -4,6 +4,7 @@
 // and it leaves its own in an outbox. Whoever runs it has to write `saved` to disk before sending
 // those.
 import random
+import ./agreement/protocol { State, leads_to }
 
 const heartbeat_interval = 200ms
 const shortest_election_timeout = 1s  // Each timeout is drawn from this up to twice this.
@@ -62,6 +63,9 @@ pub type Node<C: Copy + Owned> {
   // A server never goes back to an earlier term, and never changes its vote within one.
   claim every method { keeps_its_word(old @saved, @saved) }
 
+  claim @id < @cluster_size
+  claim if @role is :leader(followers) { followers.size == @cluster_size }
+
   // It never changes or drops an entry that it knows to be committed.
   claim @committed <= @saved.log.size
   claim every method {
@@ -69,9 +73,49 @@ pub type Node<C: Copy + Owned> {
       and every i in 0..old @committed { identical(@saved.log[i], (old @saved.log)[i]) }
   }
 
+  // Only a proposal or an election adds to a leader's log.
+  claim every method except [propose, take_the_lead, append_own, store] {
+    keeps_log_if_leading(old self, self)
+  }
+
+  // Only passing time makes it seek election.
+  claim every method except [pass_time, seek_backing, stand_for_election] {
+    (not (old self).is_follower() or @is_follower())
+      and (not (old self).is_leader() or @is_leader() or @is_follower())
+  }
+
 spec fn keeps_its_word<C>(was: Saved<C>, now: Saved<C>) -> Bool {
   now.term > was.term
     or (now.term == was.term and (was.voted_for is none or now.voted_for == was.voted_for))
+}
+
+// The node as the protocol sees it.
+pub spec fn Node.state(self) -> State<C> {
+  role: protocol.Role = match @role {
+    :follower | :hopeful(_) => :follower
+    :candidate(voters) => :candidate(voters)
+    :leader(followers) => :leader(followers.map(follower => Int(follower.matched)))
+  }
+
+  State {
+    id: @id,
+    cluster_size: @cluster_size,
+    term: @saved.term,
+    voted_for: @saved.voted_for,
+    log: @saved.log,
+    committed: @committed,
+    role,
+    outbox: @outbox,
+  }
+}
+
+// The node took only the protocol's steps, and none that needs a message.
+pub spec fn obeys<C: Copy + Owned>(was: Node<C>, now: Node<C>) -> Bool {
+  every heard: Message<C>? { leads_to(was.state(), now.state(), heard) }
+}
+
+spec fn Node.incoming(self, from: ServerId, body: Body<C>) -> Message<C> {
+  Message { from, to: @id, term: @saved.term, body }
 }
 
 // A leader's log is as it was, apart from the opening entry if it has just been elected.
@@ -109,8 +153,8 @@ pub fn Node.into_saved(take self) -> Saved<C> { @saved }
 pub fn Node.take_outbox(edit self) -> List<Message<C>> { replace(edit @outbox, []) }
 
 pub fn Node.pass_time(edit self, elapsed: Duration) {
-  claim keeps_log_if_leading(old self, self)
   claim if (old self).is_leader() { @is_leader() }
+  claim obeys(old self, self)
 
   @countdown -= elapsed
   @loyalty -= elapsed
@@ -121,14 +165,14 @@ pub fn Node.pass_time(edit self, elapsed: Duration) {
 // The command may still be lost, until it's committed.
 pub fn Node.propose(edit self, take command: C) {
   require @is_leader()
+  claim obeys(old self, self)
 
   @append_own(command)
 }
 
 pub fn Node.receive(edit self, message: Message<C>) {
-  claim keeps_log_if_leading(old self, self)
-  claim if (old self).is_leader() { @is_leader() or @is_follower() }
-  claim if (old self).is_follower() { @is_follower() }
+  require message.to == @id
+  claim leads_to((old self).state(), @state(), message)
 
   if message.term < @saved.term {
     if message.body is :ask_for_pre_vote(_) | :ask_for_vote(_) | :append(_, _, _) {
@@ -152,6 +196,14 @@ pub fn Node.receive(edit self, message: Message<C>) {
 }
 
 fn Node.send(edit self, to: ServerId, take body: Body<C>) {
+  claim every heard: Message<C>? {
+    if protocol.may_send((old self).state(), body, to, heard) {
+      leads_to((old self).state(), @state(), heard)
+    }
+  }
+
+  claim identical(self, Node { ..old self, outbox: @outbox })
+
   @outbox.push(Message { from: @id, to, term: @saved.term, body })
 }
 
@@ -163,6 +215,7 @@ fn Node.prefix(self, size: Size) -> Prefix {
 
 fn Node.enter_term(edit self, term: Term) {
   require term > @saved.term
+  claim obeys(old self, self)
 
   if @is_leader() { @countdown = election_timeout(edit @rng) }
   @saved.term = term
@@ -177,9 +230,14 @@ fn Node.is_ahead_of(self, theirs: Prefix) -> Bool {
 }
 
 fn Node.seek_backing(edit self) {
+  proved require not @is_leader()
+  claim obeys(old self, self)
+
   @role = :hopeful(Set())
   @countdown = election_timeout(edit @rng)
   for peer in 0..@cluster_size {
+    invariant obeys(old self, self)
+
     if peer != @id { @send(peer, :ask_for_pre_vote(@prefix(@saved.log.size))) }
   }
 
@@ -187,11 +245,15 @@ fn Node.seek_backing(edit self) {
 }
 
 fn Node.consider_hopeful(edit self, hopeful: ServerId, theirs: Prefix) {
+  claim obeys(old self, self)
+
   has_leader = @is_leader() or @loyalty > 0s
   if not has_leader and not @is_ahead_of(theirs) { @send(hopeful, :pre_vote) }
 }
 
 fn Node.count_pre_vote(edit self, backer: ServerId) {
+  claim obeys(old self, self)
+
   :hopeful(backers) = edit @role else return
   backers.add(backer)
   pre_votes = backers.size
@@ -199,11 +261,16 @@ fn Node.count_pre_vote(edit self, backer: ServerId) {
 }
 
 fn Node.stand_for_election(edit self) {
+  proved require not @is_leader()
+  claim obeys(old self, self)
+
   @saved.term += 1
   @saved.voted_for = @id
   @role = :candidate(Set())
   @countdown = election_timeout(edit @rng)
   for peer in 0..@cluster_size {
+    invariant obeys(old self, self)
+
     if peer != @id { @send(peer, :ask_for_vote(@prefix(@saved.log.size))) }
   }
 
@@ -211,40 +278,76 @@ fn Node.stand_for_election(edit self) {
 }
 
 fn Node.consider_candidate(edit self, candidate: ServerId, theirs: Prefix) {
+  claim leads_to(
+    (old self).state(),
+    @state(),
+    (old self).incoming(candidate, :ask_for_vote(theirs)),
+  )
+
   if @is_ahead_of(theirs) { return }
   if @saved.voted_for is some(chosen) and chosen != candidate { return }
   @saved.voted_for = candidate
   @countdown = election_timeout(edit @rng)
+  prove leads_to((old self).state(), @state(), @incoming(candidate, :ask_for_vote(theirs)))
   @send(candidate, :vote)
 }
 
 fn Node.count_vote(edit self, voter: ServerId) {
+  claim every heard: Message<C>? {
+    if protocol.has_vote((old self).state(), voter, heard) {
+      leads_to((old self).state(), @state(), heard)
+    }
+  }
+
   :candidate(voters) = edit @role else return
   voters.add(voter)
   votes = voters.size
+  prove every heard: Message<C>? {
+    if protocol.has_vote((old self).state(), voter, heard) {
+      protocol.counts_votes((old self).state(), @state(), heard)
+        and leads_to((old self).state(), @state(), heard)
+    }
+  }
+
   if @is_majority(votes) { @take_the_lead() }
 }
 
 fn Node.take_the_lead(edit self) {
+  proved require @role is :candidate(voters) and 2 * voters.size > @cluster_size
+  claim obeys(old self, self)
+
   @role = :leader(List.filled(@cluster_size, Progress { matched: 0, next: @saved.log.size }))
+  prove protocol.takes_the_lead((old self).state(), @state())
+  prove obeys(old self, self)
   @append_own(none)
 }
 
 fn Node.append_own(edit self, take command: C?) {
+  proved require @is_leader()
+  claim obeys(old self, self)
+
   @saved.log.push(Entry { term: @saved.term, command })
+  prove protocol.appends((old self).state(), @state())
+  prove obeys(old self, self)
   @note_match(@id, @saved.log.size)
   @send_to_followers()
 }
 
 fn Node.send_to_followers(edit self) {
+  claim obeys(old self, self)
+
   @countdown = heartbeat_interval
   for peer in 0..@cluster_size {
+    invariant obeys(old self, self)
+
     if peer != @id { @send_entries(peer) }
   }
 }
 
 // Entries are sent again until they're acknowledged, so a lost message needs no timer of its own.
 fn Node.send_entries(edit self, peer: ServerId) {
+  claim obeys(old self, self)
+
   :leader(followers) = @role else panic("only a leader sends entries")
   next = followers[peer].next
   entries = copy @saved.log[next..].first_items(entries_per_message)
@@ -252,20 +355,48 @@ fn Node.send_entries(edit self, peer: ServerId) {
 }
 
 fn Node.note_match(edit self, peer: ServerId, matched: Size) {
+  claim every heard: Message<C>? {
+    if protocol.knows_of_match((old self).state(), peer, matched, heard) {
+      leads_to((old self).state(), @state(), heard)
+    }
+  }
+
   :leader(followers) = edit @role else return
   if matched <= followers[peer].matched { return }
   followers[peer] = Progress { matched, next: matched }
-  on_a_majority = followers.map(follower => follower.matched).sorted()[(@cluster_size - 1) / 2]
+  on_a_majority = lower_median(followers.map(follower => follower.matched))
+  spec noted = @state()
+  prove every heard: Message<C>? {
+    if protocol.knows_of_match((old self).state(), peer, matched, heard) {
+      protocol.notes_matches((old self).state(), noted, heard)
+        and leads_to((old self).state(), noted, heard)
+    }
+  }
 
   // An entry from an earlier term could still be replaced, even if a majority has it.
   if on_a_majority > @committed and @prefix(on_a_majority).last_term == @saved.term {
     @committed = on_a_majority
+    prove protocol.commits(noted, @state())
   }
+
+  prove every heard: Message<C>? { leads_to(noted, @state(), heard) }
 
   if matched < @saved.log.size { @send_entries(peer) }
 }
 
+fn lower_median(take sizes: List<Size>) -> Size {
+  claim 2 * sizes.count(size => size >= result) > sizes.size
+
+  ordered = sizes.sorted()
+  middle = (ordered.size - 1) / 2
+  prove ordered[middle..].count(size => size >= ordered[middle]) == ordered.size - middle
+  prove ordered.count(size => size >= ordered[middle]) >= ordered.size - middle
+  ordered[middle]
+}
+
 fn Node.note_mismatch(edit self, peer: ServerId, retry_from: Size) {
+  claim obeys(old self, self)
+
   :leader(followers) = edit @role else return
 
   // Anything else answers an older message.
@@ -276,25 +407,52 @@ fn Node.note_mismatch(edit self, peer: ServerId, retry_from: Size) {
 }
 
 fn Node.follow(edit self, leader: ServerId, after: Prefix, entries: [Entry<C>], committed: Size) {
+  claim leads_to(
+    (old self).state(),
+    @state(),
+    (old self).incoming(leader, :append(after, entries, committed)),
+  )
+
   @role = :follower
   @countdown = election_timeout(edit @rng)
   @loyalty = shortest_election_timeout
+  prove obeys(old self, self)
   if after.size > @saved.log.size or @prefix(after.size) != after {
     @send(leader, :mismatched(min(after.size - 1, @saved.log.size)))
     return
   }
 
-  for offset, entry in entries { @store(after.size + offset, entry) }
+  spec heard = @incoming(leader, :append(after, entries, committed))
+  for offset, entry in entries {
+    invariant leads_to((old self).state(), @state(), heard)
+    invariant protocol.seems_to_have(@saved.log, after, entries, offset)
+    invariant protocol.is_for(heard, @state()) and @is_follower()
+
+    spec before = @state()
+    @store(after.size + offset, entry)
+    prove leads_to(before, @state(), heard)
+  }
 
   // Entries past these may be another leader's, so this leader's commits don't cover them.
   matched = after.size + entries.size
+  spec stored = @state()
   @committed = max(@committed, min(committed, matched))
+  prove leads_to(stored, @state(), heard)
   @send(leader, :appended(matched))
 }
 
 fn Node.store(edit self, position: Size, entry: Entry<C>) {
   require position <= @saved.log.size
   claim position < @saved.log.size
+  claim identical(self, Node { ..old self, saved: Saved { ..old @saved, log: @saved.log } })
+  claim identical(
+    @saved.log,
+    if position < old @saved.log.size and (old @saved.log)[position].term == entry.term {
+      old @saved.log
+    } else {
+      (old @saved.log)[..position] + [entry]
+    },
+  )
 
   // A message that was delayed mustn't cut off the entries that overtook it.
   if position < @saved.log.size and @saved.log[position].term == entry.term { return }
