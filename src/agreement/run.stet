@@ -220,6 +220,13 @@ pub spec fn Run.has_sound_matches<C>(self) -> Bool {
   }
 }
 
+pub spec fn Run.has_sound_outboxes<C>(self) -> Bool {
+  opaque
+  every state in @states {
+    every message in state.outbox { @is_truthful(message) }
+  }
+}
+
 pub spec fn Run.is_sound<C>(self) -> Bool {
   @is_numbered()
     and @has_sound_votes()
@@ -228,6 +235,7 @@ pub spec fn Run.is_sound<C>(self) -> Bool {
     and @preserves_viable_entries()
     and @has_sound_commits()
     and @has_sound_matches()
+    and @has_sound_outboxes()
 }
 
 // In a sound run, a server takes a step to `now`, having heard nothing false.
