@@ -150,7 +150,12 @@ fn election_timeout(edit rng: random.Rng) -> Duration {
 pub fn Node.is_leader(self) -> Bool { @role is :leader(_) }
 pub spec fn Node.is_follower(self) -> Bool { @role is :follower }
 pub fn Node.into_saved(take self) -> Saved<C> { @saved }
-pub fn Node.take_outbox(edit self) -> List<Message<C>> { replace(edit @outbox, []) }
+
+pub fn Node.take_outbox(edit self) -> List<Message<C>> {
+  claim obeys(old self, self) and identical(result, (old self).state().outbox)
+
+  replace(edit @outbox, [])
+}
 
 pub fn Node.pass_time(edit self, elapsed: Duration) {
   claim if (old self).is_leader() { @is_leader() }

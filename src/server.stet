@@ -1,5 +1,6 @@
 // The rules that each kitchen server follows. As leader, it puts time and requests into the log.
 // In any role, it applies committed entries to its own copy of the kitchen.
+import ./agreement/protocol { leads_to }
 import ./kitchen { Command, Kitchen }
 import ./raft { Node, Saved, ServerId }
 import ./requests { Request }
@@ -77,6 +78,8 @@ pub type Server {
   claim @replica.applied == @node.committed and is_replay_of(@replica, @node.saved.log)
   claim @checkpoint.applied <= @node.committed and is_replay_of(@checkpoint, @node.saved.log)
 
+  claim every method except [receive] { raft.obeys(old @node, @node) }
+
   // A leader has logged no more time than it measured, in the laps that ended after its election.
   claim if @node.is_leader() {
     0 <= @tenure.inherited <= @node.saved.log.size
@@ -152,6 +155,8 @@ pub fn Server.wake(edit self, clock: Moment) {
 }
 
 pub fn Server.receive(edit self, message: Message) {
+  claim leads_to((old @node).state(), @node.state(), message)
+
   @tenure = proof_only(@tenure_if_leading())
   @node.receive(message)
   apply_committed(@node, edit @replica, edit @checkpoint)

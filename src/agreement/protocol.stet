@@ -51,16 +51,14 @@ pub spec fn is_for<C>(message: Message<C>, state: State<C>) -> Bool {
   message.to == state.id and message.term == state.term
 }
 
-// It stops leading or standing. After a crash it also forgets its outbox and some of its commits.
+// It stops leading or standing. In a crash it also forgets some of what's committed.
 pub spec fn steps_down<C>(was: State<C>, now: State<C>) -> Bool {
   0 <= now.committed <= was.committed
-    and (now.outbox.size == 0 or identical(now.outbox, was.outbox))
-    and identical(now, State {
-      ..was,
-      role: :follower,
-      committed: now.committed,
-      outbox: now.outbox,
-    })
+    and identical(now, State { ..was, role: :follower, committed: now.committed })
+}
+
+pub spec fn empties_outbox<C>(was: State<C>, now: State<C>) -> Bool {
+  identical(now, State { ..was, outbox: [] })
 }
 
 pub spec fn enters_term<C>(was: State<C>, now: State<C>) -> Bool {
@@ -200,6 +198,7 @@ pub spec fn sends<C>(was: State<C>, now: State<C>, heard: Message<C>?) -> Bool {
 pub spec fn is_step<C>(was: State<C>, now: State<C>, heard: Message<C>?) -> Bool {
   opaque
   steps_down(was, now)
+    or empties_outbox(was, now)
     or enters_term(was, now)
     or stands(was, now)
     or votes(was, now, heard)
