@@ -4,26 +4,68 @@
 // is how long the table still needs, so each step is held until its own lead is the longest. No
 // start time is ever stored, and so nothing has to be planned again when an order changes.
 import ./prompts { Refusal, Task, TimerId }
-import ./requests { Control, Recipe }
-import ./timers { Board, extends }
+import ./requests { Control, Recipe, Step }
+import ./timers { Board, Timer, extends, keeps_steps }
 
 // `following` is the length of the longest chain of steps that wait for this one.
 type Stage { id: TimerId, following: Duration }
 type Dish { name: Text, recipe_name: Text, stages: List<Stage> }
 
-pub type Ticket { table_name: Text, dishes: List<Dish> = [] }
+pub type Ticket { pub readonly table_name: Text, dishes: List<Dish> = [] }
+
+spec fn Dish.has(self, id: Int) -> Bool { @stages.any(stage => stage.id == id) }
+pub spec fn Ticket.has(self, id: Int) -> Bool { @dishes.any(dish => dish.has(id)) }
+
+// Each of its stages has a timer, which the cooks know by this table and that dish.
+pub spec fn Ticket.is_on(self, timers: [Timer]) -> Bool {
+  every dish in @dishes {
+    every stage in dish.stages {
+      stage.id < timers.size
+        and timers[stage.id].task.table_name == @table_name
+        and timers[stage.id].task.dish == dish.name
+    }
+  }
+}
+
+spec fn is_timer_for(timer: Timer, step: Step, first: Int, table_name: Str, dish: Str) -> Bool {
+  timer.task.table_name == table_name
+    and timer.task.dish == dish
+    and timer.task.step == step.name
+    and timer.task.length == step.length
+    and timer.needs.size == step.needs.size
+    and every n, need in step.needs { timer.needs[n] == first + need }
+}
+
+// The timers from `first` on are one dish of this recipe, and need just what it says.
+pub spec fn are_steps_of(timers: [Timer], first: Int, recipe: Recipe, table_name: Str) -> Bool {
+  0 <= first <= timers.size - recipe.steps.size and every i, step in recipe.steps {
+    is_timer_for(timers[first + i], step, first, table_name, timers[first].task.dish)
+  }
+}
 
 pub fn Ticket.new(take table_name: Text) -> Ticket { Ticket { table_name } }
 
 // Returns the dish's name, which is "steak" for a table's first steak and "steak/2" for its second.
 pub fn Ticket.add(edit self, edit board: Board, recipe: Recipe) -> Text {
+  spec first = old board.timers.size
+  proved require @is_on(board.timers)
   claim board.now == old board.now and extends(board.timeline, old board.timeline)
+  claim board.timers.size == first + recipe.steps.size and board.timers[..first] == old board.timers
+  claim are_steps_of(board.timers, first, recipe, @table_name)
+  claim @table_name == old @table_name and @is_on(board.timers)
+  claim every id in 0..board.timers.size { @has(id) == (id >= first or (old self).has(id)) }
 
   earlier = @dishes.count(dish => dish.recipe_name == recipe.name)
   name = if earlier == 0 { "{recipe.name}" } else { "{recipe.name}/{earlier + 1}" }
   first_id = board.timers.size
   var stages = List<Stage>()
   for i, following in time_following(recipe) {
+    invariant board.timers.size == first_id + i and board.timers[..first_id] == old board.timers
+    invariant stages.size == i and every k, stage in stages { stage.id == first_id + k }
+    invariant every k in 0..i {
+      is_timer_for(board.timers[first_id + k], recipe.steps[k], first_id, @table_name, name)
+    }
+
     step = recipe.steps[i]
     task = Task { table_name: @table_name, dish: name, step: step.name, length: step.length }
     board.add(task, step.needs.map(need => first_id + need))
@@ -55,6 +97,17 @@ fn Dish.is_cooked(self, board: Board) -> Bool {
 
 // Returns the dishes that a control would act on: the named one, or else all that are unfinished.
 pub fn Ticket.select(self, board: Board, name: Text?) -> List<Text> {
+  proved require @is_on(board.timers)
+  claim if succeeds {
+    every dish in result { name is none or name == dish }
+  }
+
+  claim every id, timer in board.timers {
+    if @has(id) and not timer.is_over() and (name is none or name == timer.task.dish) {
+      succeeds and result.has(timer.task.dish)
+    }
+  }
+
   named = @dishes.filter(dish => name is none or name == dish.name)
   if named.is_empty() { fail Refusal.no_such_dish }
   unfinished = named.filter(dish => not dish.is_over(board))
@@ -62,12 +115,39 @@ pub fn Ticket.select(self, board: Board, name: Text?) -> List<Text> {
   unfinished.map(dish => dish.name)
 }
 
-pub fn Ticket.control(self, edit board: Board, control: Control, names: [Text]) {
-  claim board.now == old board.now and extends(board.timeline, old board.timeline)
+pub spec fn controlled(timer: Timer, control: Control) -> Timer {
+  match control {
+    :pause => Timer { ..timer, is_paused: true }
+    :resume => Timer { ..timer, is_paused: false }
+    :cancel => if timer.phase is :expired { timer } else { Timer { ..timer, phase: :canceled } }
+  }
+}
 
-  for dish in @dishes {
+pub fn Ticket.control(self, edit board: Board, control: Control, names: [Text]) {
+  proved require @is_on(board.timers)
+  claim board.now == old board.now and extends(board.timeline, old board.timeline)
+  claim board.timers.size == old board.timers.size
+  claim every id, was in old board.timers {
+    board.timers[id]
+      == if @has(id) and names.has(was.task.dish) { controlled(was, control) } else { was }
+  }
+
+  for d, dish in @dishes {
+    invariant board.timers.size == old board.timers.size
+    invariant every id, was in old board.timers {
+      is_done = @dishes[..d].any(earlier => earlier.has(id)) and names.has(was.task.dish)
+      board.timers[id] == if is_done { controlled(was, control) } else { was }
+    }
+
     if not names.has(dish.name) { continue }
-    for stage in dish.stages {
+    spec before = board.timers
+    for s, stage in dish.stages {
+      invariant board.timers.size == before.size
+      invariant every id, was in before {
+        is_done = dish.stages[..s].any(earlier => earlier.id == id)
+        board.timers[id] == if is_done { controlled(was, control) } else { was }
+      }
+
       match control {
         :pause => board.set_paused(stage.id, true)
         :resume => board.set_paused(stage.id, false)
@@ -98,26 +178,43 @@ fn Ticket.has_paused_step(self, board: Board, lead: Duration) -> Bool {
   }))
 }
 
-// Starts the steps that are due, and holds those that could start but would finish too soon.
-// Returns false once the table has been served.
-pub fn Ticket.schedule(self, edit board: Board) -> Bool {
+pub fn Ticket.is_over(self, board: Board) -> Bool { @dishes.all(dish => dish.is_over(board)) }
+
+// All that the scheduler does to a timer is to hold or start it, if it isn't paused.
+pub spec fn is_scheduled(now: Timer, was: Timer) -> Bool {
+  now == was
+    or (was.phase is :waiting | :held
+      and not was.is_paused
+      and now.phase is :held | :running
+      and now == Timer { ..was, phase: now.phase })
+}
+
+// Starts the steps that are due, and holds those that could start but would finish too soon. If
+// every step is over, it has the table served.
+pub fn Ticket.schedule(self, edit board: Board) {
+  claim board.timers.size == old board.timers.size
+  claim every id, was in old board.timers { is_scheduled(board.timers[id], was) }
   claim board.now == old board.now and extends(board.timeline, old board.timeline)
 
   longest = @longest_lead(board) else {
     cooked = @dishes.filter(dish => dish.is_cooked(board))
     board.announce(:ready(@table_name, cooked.map(dish => dish.name)))
-    return false
+    return
   }
 
   // While the table waits for a paused dish, anything that started would get ahead of it.
   is_stalled = @has_paused_step(board, longest)
   for dish in @dishes {
+    invariant board.timers.size == old board.timers.size
+    invariant every id, was in old board.timers { is_scheduled(board.timers[id], was) }
+
     for stage in dish.stages {
+      invariant board.timers.size == old board.timers.size
+      invariant every id, was in old board.timers { is_scheduled(board.timers[id], was) }
+
       if not board.can_start(stage.id) { continue }
       is_due = stage.lead(board) == longest and not is_stalled
       if is_due { board.start(stage.id) } else { board.hold(stage.id) }
     }
   }
-
-  true
 }

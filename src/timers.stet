@@ -30,6 +30,13 @@ pub spec fn extends(timeline: [Prompt], earlier: [Prompt]) -> Bool {
   timeline.size >= earlier.size and timeline[..earlier.size] == earlier
 }
 
+// Each timer is still for the same step, with the same needs.
+pub spec fn keeps_steps(timers: [Timer], earlier: [Timer]) -> Bool {
+  timers.size >= earlier.size and every id, was in earlier {
+    timers[id].task == was.task and timers[id].needs == was.needs
+  }
+}
+
 // Agreed time never runs backward in the timeline.
 spec fn is_in_order(timeline: [Prompt], now: Duration) -> Bool {
   every i, prompt in timeline {
@@ -76,11 +83,7 @@ pub type Board {
   claim starts_follow_needs(@timeline, @timers)
 
   // A step keeps the needs that it was ordered with, and only passing time uses up its timer.
-  claim every method {
-    @timers.size >= old @timers.size
-      and every id, was in old @timers { @timers[id].needs == was.needs }
-  }
-
+  claim every method { keeps_steps(@timers, old @timers) }
   claim every method except [advance] {
     every id, was in old @timers {
       id < @timers.size
@@ -125,6 +128,7 @@ pub fn Board.can_start(self, id: TimerId) -> Bool {
 pub fn Board.start(edit self, id: TimerId) {
   require @can_start(id)
   claim @now == old @now
+  claim @timers == (old @timers).with_item_at(id, Timer { ..(old @timers)[id], phase: :running })
 
   @timers[id].phase = :running
   @running.push(id)
@@ -195,7 +199,7 @@ pub fn Board.advance(edit self, elapsed: Duration) {
   @running.retain(id => @timers[id].phase is :running)
 }
 
-spec fn after(timer: Timer, elapsed: Duration) -> Timer {
+pub spec fn after(timer: Timer, elapsed: Duration) -> Timer {
   if timer.phase is not :running or timer.is_paused { return timer }
   phase: Phase = if elapsed >= timer.left { :expired } else { :running }
   Timer { ..timer, left: timer.left - elapsed, phase }
