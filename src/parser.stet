@@ -1,10 +1,9 @@
 // Reads a scenario file. README.md describes the format.
 import time
-import ./requests { Control, Length, Recipe, Step }
+import ./requests { Control, Length, Recipe, Step, tick }
 import ./scenario {
   ClusterSize, Conditions, Cue, Drift, Fault, Happening, Probability, Scenario, Target,
 }
-import ./server
 
 pub data BadLine { number: Int, message: Text }
 
@@ -118,9 +117,7 @@ fn duration(word: Str) -> Duration {
 }
 
 fn step_length(word: Str) -> Length {
-  length = duration(word)
-  if length > 0s and length.round_down(server.tick) == length { return length }
-  fail unexpected(word, "a positive multiple of {server.tick}")
+  Length.of(duration(word)) else fail unexpected(word, "a positive multiple of {tick}")
 }
 
 fn cluster_size(word: Str) -> ClusterSize {

@@ -1,6 +1,10 @@
 // What the staff can ask of the kitchen.
 
-pub type Length = Duration where it > 0s
+// Time goes into the log in equal ticks. A step's length is a whole number of them, so no timer
+// overshoots, and a table's dishes end on the same one.
+pub const tick = 100ms
+
+pub type Length = Duration where it > 0s and it % tick == 0s
 
 // `needs` holds the positions in the recipe of the steps that have to finish first.
 pub data Step { name: Text, length: Length, needs: List<Size> = [] }

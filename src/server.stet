@@ -3,13 +3,9 @@
 import ./agreement/protocol { leads_to }
 import ./kitchen { Command, Kitchen }
 import ./raft { Node, Saved, ServerId }
-import ./requests { Request }
+import ./requests { Request, tick }
 import ./stopwatch { Stopwatch, time_between }
 import ./timers { extends }
-
-// Time goes into the log in equal ticks. A step's length is a whole number of them, so no timer
-// overshoots, and a table's dishes end on the same one.
-pub const tick = 100ms
 
 // A leader adds nothing while this many entries are uncommitted. Otherwise one that was cut off
 // could pile up minutes of ticks, and a step would start and expire as they were committed at once.
@@ -79,6 +75,15 @@ pub type Server {
   claim @checkpoint.applied <= @node.committed and is_replay_of(@checkpoint, @node.saved.log)
 
   claim every method except [receive] { raft.obeys(old @node, @node) }
+
+  // The time that it adds as leader comes in single ticks.
+  claim every method {
+    if @node.is_leader() {
+      every i in (old @node.saved.log.size)..@node.saved.log.size {
+        if @node.saved.log[i].command is some(:elapse(elapsed)) { elapsed == tick }
+      }
+    }
+  }
 
   // A leader has logged no more time than it measured, in the laps that ended after its election.
   claim if @node.is_leader() {

@@ -95,6 +95,17 @@ pub type Board {
   claim every id, timer in @timers {
     every need in timer.needs { need < id }
   }
+
+  // A timer is untouched until it starts, and by then the steps that it needs have finished.
+  claim every timer in @timers {
+    if timer.is_unstarted() { timer.left == timer.task.length }
+  }
+  claim every timer in @timers {
+    if timer.phase is :running | :expired {
+      every need in timer.needs { @timers[need].phase is :expired }
+    }
+  }
+
   claim every id in @running { id < @timers.size }
   claim every i, id in @running { not @running[..i].has(id) }
   claim every id, timer in @timers { @running.has(id) == (timer.phase is :running) }
