@@ -16,6 +16,48 @@ pub data Recipe { name: Text, steps: List<Step> }
       every need in step.needs { need < i }
     }
 
+// Durations stop growing at about 36,000 years, so claims that add them up stop well short of that.
+pub const horizon = 1000 * 365 * 24h
+
+pub spec fn is_in_ticks(time: Duration) -> Bool {
+  time > horizon or (time >= 0s and time % tick == 0s)
+}
+
+// The longest chain of steps that waits for step `at`, and that begins at `from` or later.
+pub spec fn time_after(steps: [Step], at: Int, from: Int) -> Duration {
+  require from >= 0
+  decreases steps.size - from
+  claim is_in_ticks(result)
+
+  if from >= steps.size { return 0s }
+  rest = time_after(steps, at, from + 1)
+  if not steps[from].needs.any(need => need == at) { return rest }
+  max(rest, steps[from].length + time_after(steps, from, from + 1))
+}
+
+// How long a dish needs from the start of this step.
+pub spec fn time_from(steps: [Step], at: Int) -> Duration {
+  require 0 <= at < steps.size
+
+  steps[at].length + time_after(steps, at, at + 1)
+}
+
+pub proof fn time_after_is_longest(steps: [Step], at: Int, from: Int) {
+  require from >= 0
+  decreases steps.size - from
+
+  spec time = time_after(steps, at, from)
+  claim every i in from..steps.size {
+    if steps[i].needs.any(need => need == at) { time >= time_from(steps, i) }
+  }
+
+  claim time == 0s or any i in from..steps.size {
+    steps[i].needs.any(need => need == at) and time == time_from(steps, i)
+  }
+
+  if from < steps.size { time_after_is_longest(steps, at, from + 1) }
+}
+
 pub type Control = pause | resume | cancel
 
 // A control without a dish's name is for the whole table.

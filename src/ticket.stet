@@ -4,7 +4,7 @@
 // is how long the table still needs, so each step is held until its own lead is the longest. No
 // start time is ever stored, and so nothing has to be planned again when an order changes.
 import ./prompts { Refusal, Task, TimerId }
-import ./requests { Control, Recipe, Step }
+import ./requests { Control, Recipe, Step, is_in_ticks, tick, time_after }
 import ./timers { Board, Timer, extends, keeps_steps }
 
 // `following` is the length of the longest chain of steps that wait for this one.
@@ -12,6 +12,13 @@ type Stage { id: TimerId, following: Duration }
 type Dish { name: Text, recipe_name: Text, stages: List<Stage> }
 
 pub type Ticket { pub readonly table_name: Text, dishes: List<Dish> = [] }
+  claim every a in @dishes {
+    every b in @dishes {
+      every first in a.stages {
+        every second in b.stages { first.id != second.id or first.following == second.following }
+      }
+    }
+  }
 
 spec fn Dish.has(self, id: Int) -> Bool { @stages.any(stage => stage.id == id) }
 pub spec fn Ticket.has(self, id: Int) -> Bool { @dishes.any(dish => dish.has(id)) }
@@ -19,11 +26,87 @@ pub spec fn Ticket.has(self, id: Int) -> Bool { @dishes.any(dish => dish.has(id)
 // Each of its stages has a timer, which the cooks know by this table and that dish.
 pub spec fn Ticket.is_on(self, timers: [Timer]) -> Bool {
   every dish in @dishes {
-    every stage in dish.stages {
+    dish.is_planned(timers) and every stage in dish.stages {
       stage.id < timers.size
         and timers[stage.id].task.table_name == @table_name
         and timers[stage.id].task.dish == dish.name
     }
+  }
+}
+
+// Its steps need only each other, and each one's `following` is what those needs come to.
+spec fn Dish.is_planned(self, timers: [Timer]) -> Bool {
+  opaque
+  @stages.size > 0
+    and (every stage in @stages { stage.id < timers.size })
+    and every stage in @stages {
+      timer = timers[stage.id]
+      timer.task.length > 0s
+        and is_in_ticks(timer.task.length)
+        and is_in_ticks(stage.following)
+        and (every need in timer.needs { @has(need) })
+        and (every later in @stages {
+          next = timers[later.id]
+          if next.needs.has(stage.id) { stage.following >= next.task.length + later.following }
+        })
+        and (stage.following == 0s or any later in @stages {
+          next = timers[later.id]
+          next.needs.has(stage.id) and stage.following == next.task.length + later.following
+        })
+    }
+}
+
+proof fn stays_planned(dish: Dish, earlier: [Timer], timers: [Timer]) {
+  about dish.is_planned(earlier), dish.is_planned(timers)
+  claim if dish.is_planned(earlier) and keeps_steps(timers, earlier) { dish.is_planned(timers) }
+}
+
+spec fn Dish.is_made_from(self, recipe: Recipe, first: Int) -> Bool {
+  @stages.size == recipe.steps.size and every i, stage in @stages {
+    stage.id == first + i and stage.following == time_after(recipe.steps, i, i + 1)
+  }
+}
+
+proof fn new_dish_is_planned(
+  dish: Dish,
+  recipe: Recipe,
+  timers: [Timer],
+  first: Int,
+  table_name: Str,
+) {
+  require dish.is_made_from(recipe, first), are_steps_of(timers, first, recipe, table_name)
+  claim dish.is_planned(timers)
+
+  steps = recipe.steps
+  prove every i in 0..steps.size {
+    every j in 0..steps.size {
+      timers[first + j].needs.has(dish.stages[i].id) == steps[j].needs.any(need => need == i)
+    }
+  }
+
+  prove every i in 0..steps.size {
+    every need in timers[first + i].needs {
+      first <= need < first + i and dish.stages[need - first].id == need
+    }
+  }
+
+  prove every i, stage in dish.stages {
+    (every later in dish.stages {
+      if timers[later.id].needs.has(stage.id) {
+        stage.following >= timers[later.id].task.length + later.following
+      }
+    })
+  } by {
+    requests.time_after_is_longest(steps, i, i + 1)
+  }
+
+  prove every i, stage in dish.stages {
+    stage.following == 0s or any later in dish.stages {
+      timers[later.id].needs.has(stage.id)
+        and stage.following == timers[later.id].task.length + later.following
+    }
+  } by {
+    requests.time_after_is_longest(steps, i, i + 1)
   }
 }
 
@@ -61,7 +144,10 @@ pub fn Ticket.add(edit self, edit board: Board, recipe: Recipe) -> Text {
   var stages = List<Stage>()
   for i, following in time_following(recipe) {
     invariant board.timers.size == first_id + i and board.timers[..first_id] == old board.timers
-    invariant stages.size == i and every k, stage in stages { stage.id == first_id + k }
+    invariant stages.size == i and every k, stage in stages {
+      stage.id == first_id + k and stage.following == time_after(recipe.steps, k, k + 1)
+    }
+
     invariant every k in 0..i {
       is_timer_for(board.timers[first_id + k], recipe.steps[k], first_id, @table_name, name)
     }
@@ -72,14 +158,33 @@ pub fn Ticket.add(edit self, edit board: Board, recipe: Recipe) -> Text {
     stages.push(Stage { id: first_id + i, following })
   }
 
-  @dishes.push(Dish { name, recipe_name: recipe.name, stages })
+  dish = Dish { name, recipe_name: recipe.name, stages }
+  proof new_dish_is_planned(dish, recipe, board.timers, first_id, @table_name)
+  @dishes.push(dish)
   name
 }
 
 fn time_following(recipe: Recipe) -> List<Duration> {
+  claim result.size == recipe.steps.size
+  claim every i, time in result { time == time_after(recipe.steps, i, i + 1) }
+
   var following = List.filled(recipe.steps.size, 0s)
   for i, step in reverse recipe.steps {
-    for need in step.needs {
+    invariant following.size == recipe.steps.size
+    invariant every k, time in following { time == time_after(recipe.steps, k, max(i, k + 1)) }
+
+    spec before = following
+    for n, need in step.needs {
+      invariant following.size == before.size
+      invariant every k, time in following {
+        time
+          == if step.needs[..n].any(done => done == k) {
+            max(before[k], step.length + before[i])
+          } else {
+            before[k]
+          }
+      }
+
       following[need] = max(following[need], step.length + following[i])
     }
   }
