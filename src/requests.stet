@@ -42,6 +42,24 @@ pub spec fn time_from(steps: [Step], at: Int) -> Duration {
   steps[at].length + time_after(steps, at, at + 1)
 }
 
+// How long a dish takes if nothing holds it up.
+pub spec fn Recipe.time(self) -> Duration {
+  opaque
+
+  claim every i in 0..@steps.size { time_from(@steps, i) <= result }
+  claim any i in 0..@steps.size { time_from(@steps, i) == result }
+
+  range_list(0, @steps.size).map(i => time_from(@steps, i)).max() else 0s
+}
+
+// How long the slowest of these dishes takes.
+pub spec fn slowest(recipes: [Recipe]) -> Duration {
+  claim result >= 0s and every recipe in recipes { recipe.time() <= result }
+
+  last = recipes.last() else return 0s
+  max(slowest(recipes[..recipes.size - 1]), last.time())
+}
+
 pub proof fn time_after_is_longest(steps: [Step], at: Int, from: Int) {
   require from >= 0
   decreases steps.size - from

@@ -3,9 +3,11 @@
 // A step's *lead* is how long its dish still needs from that step on. The longest lead at a table
 // is how long the table still needs, so each step is held until its own lead is the longest. No
 // start time is ever stored, and so nothing has to be planned again when an order changes.
+part pacing
+
 import ./prompts { Refusal, Task, TimerId }
-import ./requests { Control, Recipe, Step, is_in_ticks, tick, time_after }
-import ./timers { Board, Timer, extends, keeps_steps }
+import ./requests { Control, Recipe, Step, horizon, is_in_ticks, tick, time_after }
+import ./timers { Board, Timer, after, extends, keeps_steps }
 
 // `following` is the length of the longest chain of steps that wait for this one.
 type Stage { id: TimerId, following: Duration }
@@ -138,6 +140,17 @@ pub fn Ticket.add(edit self, edit board: Board, recipe: Recipe) -> Text {
   claim @table_name == old @table_name and @is_on(board.timers)
   claim every id in 0..board.timers.size { @has(id) == (id >= first or (old self).has(id)) }
 
+  spec time = (old self).time_left(old board.timers)
+  spec is_fresh = (old self).is_unstarted(old board.timers)
+  claim if (old self).is_in_step(old board.timers)
+      and recipe.time() <= if is_fresh { horizon } else { time } {
+    @is_in_step(board.timers) and @time_left(board.timers) == max(time, recipe.time())
+  } by {
+    adding_keeps_in_step(old self, self, old board.timers, board.timers, recipe)
+  }
+
+  claim if is_fresh { @is_unstarted(board.timers) }
+
   earlier = @dishes.count(dish => dish.recipe_name == recipe.name)
   name = if earlier == 0 { "{recipe.name}" } else { "{recipe.name}/{earlier + 1}" }
   first_id = board.timers.size
@@ -148,6 +161,7 @@ pub fn Ticket.add(edit self, edit board: Board, recipe: Recipe) -> Text {
       stage.id == first_id + k and stage.following == time_after(recipe.steps, k, k + 1)
     }
 
+    invariant every timer in board.timers[first_id..] { is_new(timer) }
     invariant every k in 0..i {
       is_timer_for(board.timers[first_id + k], recipe.steps[k], first_id, @table_name, name)
     }
@@ -237,6 +251,14 @@ pub fn Ticket.control(self, edit board: Board, control: Control, names: [Text]) 
       == if @has(id) and names.has(was.task.dish) { controlled(was, control) } else { was }
   }
 
+  claim if control is not :pause and @is_in_step(old board.timers) {
+    @is_in_step(board.timers)
+      and @time_left(board.timers) <= @time_left(old board.timers)
+      and (control is :cancel or @time_left(board.timers) == @time_left(old board.timers))
+  } by {
+    control_keeps_in_step(self, old board.timers, board.timers, control, names)
+  }
+
   for d, dish in @dishes {
     invariant board.timers.size == old board.timers.size
     invariant every id, was in old board.timers {
@@ -266,9 +288,23 @@ fn Stage.lead(self, board: Board) -> Duration { board.timers[@id].left + @follow
 
 // Returns none when every step is over.
 fn Ticket.longest_lead(self, board: Board) -> Duration? {
+  proved require @is_on(board.timers)
+  claim (result is none) == every id, timer in board.timers { not @has(id) or timer.is_over() }
+  claim (result else 0s) == @time_left(board.timers)
+
   var longest: Duration? = none
-  for dish in @dishes {
-    for stage in dish.stages {
+  for d, dish in @dishes {
+    invariant 0s <= (longest else 0s) <= @time_left(board.timers)
+    invariant every done in @dishes[..d] { is_covered(done.stages, board.timers, longest) }
+    invariant longest is none or any id, timer in board.timers { @has(id) and not timer.is_over() }
+
+    for s, stage in dish.stages {
+      invariant 0s <= (longest else 0s) <= @time_left(board.timers)
+      invariant every done in @dishes[..d] { is_covered(done.stages, board.timers, longest) }
+      invariant is_covered(dish.stages[..s], board.timers, longest)
+      invariant longest is none
+        or any id, timer in board.timers { @has(id) and not timer.is_over() }
+
       if not board.timers[stage.id].is_over() { longest = max(longest else 0s, stage.lead(board)) }
     }
   }
@@ -297,9 +333,21 @@ pub spec fn is_scheduled(now: Timer, was: Timer) -> Bool {
 // Starts the steps that are due, and holds those that could start but would finish too soon. If
 // every step is over, it has the table served.
 pub fn Ticket.schedule(self, edit board: Board) {
-  claim board.timers.size == old board.timers.size
-  claim every id, was in old board.timers { is_scheduled(board.timers[id], was) }
+  spec earlier = old board.timers
+  proved require @is_on(earlier)
   claim board.now == old board.now and extends(board.timeline, old board.timeline)
+  claim board.timers.size == earlier.size
+  claim every id, was in earlier {
+    is_scheduled(board.timers[id], was) and (@has(id) or board.timers[id] == was)
+  }
+
+  claim if @is_in_step(earlier) {
+    @is_in_step(board.timers)
+      and @is_under_way(board.timers)
+      and @time_left(board.timers) == @time_left(earlier)
+  } by {
+    scheduling_keeps_in_step(self, earlier, board.timers)
+  }
 
   longest = @longest_lead(board) else {
     cooked = @dishes.filter(dish => dish.is_cooked(board))
@@ -309,13 +357,35 @@ pub fn Ticket.schedule(self, edit board: Board) {
 
   // While the table waits for a paused dish, anything that started would get ahead of it.
   is_stalled = @has_paused_step(board, longest)
-  for dish in @dishes {
-    invariant board.timers.size == old board.timers.size
-    invariant every id, was in old board.timers { is_scheduled(board.timers[id], was) }
+  spec in_step = @is_in_step(earlier)
+  prove if in_step { not is_stalled }
+  for d, dish in @dishes {
+    invariant @is_partly_scheduled(board.timers, earlier)
+    invariant if in_step {
+      every done in @dishes[..d] {
+        every stage in done.stages { not stage.is_overdue(board.timers, longest) }
+      }
+    }
 
-    for stage in dish.stages {
-      invariant board.timers.size == old board.timers.size
-      invariant every id, was in old board.timers { is_scheduled(board.timers[id], was) }
+    for s, stage in dish.stages {
+      invariant @is_partly_scheduled(board.timers, earlier)
+      invariant if in_step {
+        every done in @dishes[..d] {
+          every other in done.stages { not other.is_overdue(board.timers, longest) }
+        }
+      }
+
+      invariant if in_step {
+        every done in dish.stages[..s] { not done.is_overdue(board.timers, longest) }
+      }
+
+      prove if in_step and stage.is_overdue(board.timers, longest) {
+        not board.timers[stage.id].is_paused
+          and every need in board.timers[stage.id].needs { board.timers[need].phase is :expired }
+      } by {
+        prove board.timers[stage.id].left == board.timers[stage.id].task.length
+        due_step_is_ready(dish, stage, earlier, longest)
+      }
 
       if not board.can_start(stage.id) { continue }
       is_due = stage.lead(board) == longest and not is_stalled

@@ -148,7 +148,12 @@ pub fn Board.start(edit self, id: TimerId) {
 
 // Tells the cooks, once, that a step has to wait for the rest of its table.
 pub fn Board.hold(edit self, id: TimerId) {
+  spec was = (old @timers)[id]
   claim @now == old @now
+  claim @timers == (old @timers).with_item_at(
+    id,
+    if was.phase is :waiting { Timer { ..was, phase: :held } } else { was },
+  )
 
   if @timers[id].phase is not :waiting { return }
   @timers[id].phase = :held
