@@ -1,7 +1,7 @@
 // The state that every server derives from the log, and from nothing else.
 import ./prompts { Refusal }
-import ./requests { Recipe, Request }
-import ./ticket { Ticket, are_steps_of, controlled, is_scheduled }
+import ./requests { Recipe, Request, horizon, slowest, tick }
+import ./ticket { Ticket, are_steps_of, controlled, dish_is_unfinished, is_scheduled, leaves_alone }
 import ./timers { Board, Timer, extends, keeps_steps }
 
 pub type Elapsed = Duration where it > 0s
@@ -21,7 +21,11 @@ pub type Kitchen {
     timer.is_over() or (@open_tickets.get(timer.task.table_name) is some(open) and open.has(id))
   }
 
-pub fn Kitchen.new() -> Kitchen { Kitchen {} }
+pub fn Kitchen.new() -> Kitchen {
+  claim every table_name: Text { result.is_on_course(table_name) }
+
+  Kitchen {}
+}
 
 // Whether the request is a control for this timer's dish.
 spec fn names(request: Request, timer: Timer) -> Bool {
@@ -47,6 +51,63 @@ spec fn are_as_ordered(timers: [Timer], first: Int, request: Request) -> Bool {
   :order(recipes) = request.action else return timers.size == first
   timers.size == first + count_steps(recipes) and every d, recipe in recipes {
     are_steps_of(timers, first + count_steps(recipes[..d]), recipe, request.table_name)
+  }
+}
+
+// How long it is until the table is served.
+pub spec fn Kitchen.time_left(self, table_name: Text) -> Duration {
+  if @open_tickets.get(table_name) is some(open) { open.time_left(@board.timers) } else { 0s }
+}
+
+spec fn Kitchen.is_in_step(self, table_name: Text) -> Bool {
+  if @open_tickets.get(table_name) is some(open) { open.is_in_step(@board.timers) }
+}
+
+spec fn Kitchen.is_unstarted(self, table_name: Text) -> Bool {
+  if @open_tickets.get(table_name) is some(open) { open.is_unstarted(@board.timers) }
+}
+
+// The table has no open order, or else its dishes are all set to finish when its time is up.
+pub spec fn Kitchen.is_on_course(self, table_name: Text) -> Bool {
+  timers = @board.timers
+  if @open_tickets.get(table_name) is some(open) {
+    open.is_in_step(timers) and open.is_under_way(timers) and open.time_left(timers) > 0s
+  }
+}
+
+// An order is too late if its table is cooking, and will be ready before one of its dishes could
+// be.
+spec fn is_in_time(recipes: [Recipe], time_left: Duration) -> Bool {
+  slowest(recipes) <= if time_left == 0s { horizon } else { time_left }
+}
+
+// Whether this is a pause or a late order for the table.
+spec fn upsets(request: Request, table_name: Text, time_left: Duration) -> Bool {
+  request.table_name == table_name and match request.action {
+    :order(recipes) => not is_in_time(recipes, time_left)
+    :control(control, _) => control is :pause
+  }
+}
+
+// A table's first order sets its time, and only a cancellation changes that.
+spec fn is_time_after(request: Request, table_name: Text, was: Duration, now: Duration) -> Bool {
+  if request.table_name != table_name { return now == was }
+  match request.action {
+    :order(recipes) => now == max(was, slowest(recipes))
+    :control(control, _) => if control is :cancel { now <= was } else { now == was }
+  }
+}
+
+spec fn is_done(timers: [Timer], table_name: Text) -> Bool {
+  every timer in timers { timer.task.table_name != table_name or timer.is_over() }
+}
+
+// None of the table's dishes has just finished, unless they all have.
+spec fn finish_together(timers: [Timer], earlier: [Timer], table_name: Text) -> Bool {
+  is_done(timers, table_name) or every was in earlier {
+    if was.task.table_name == table_name and not was.is_over() {
+      dish_is_unfinished(timers, was.task)
+    }
   }
 }
 
@@ -79,13 +140,42 @@ pub fn Kitchen.apply(edit self, command: Command) uses nothing {
     }
   }
 
+  // A table stays on course, unless someone pauses a dish or orders it too late.
+  claim every table_name: Text {
+    time = (old self).time_left(table_name)
+    if (old self).is_on_course(table_name) {
+      match command {
+        :elapse(elapsed) => if elapsed == tick {
+          @is_on_course(table_name) and @time_left(table_name) == max(time - tick, 0s)
+        }
+        :request(request) => if request.number == old @next_request
+            and not upsets(request, table_name, time) {
+          @is_on_course(table_name)
+            and is_time_after(request, table_name, time, @time_left(table_name))
+        }
+      }
+    }
+  }
+
+  // While it's on course, no dish is left waiting for the others.
+  claim every table_name: Text {
+    if command == :elapse(tick) and (old self).is_on_course(table_name) {
+      finish_together(@board.timers, old @board.timers, table_name)
+    }
+  }
+
+  // Once it's done, it's on course for its next order, whatever upset the last.
+  claim identical(self, old self) or every table_name: Text {
+    if is_done(@board.timers, table_name) { @is_on_course(table_name) }
+  }
+
   match command {
-    :elapse(elapsed) => @board.advance(elapsed)
+    :elapse(elapsed) => @advance(elapsed)
     :request(request) => {
       // A request that's sent again can be in the log twice.
       if request.number != @next_request { return }
-      @next_request += 1
       @carry_out(request) catch refusal { @board.announce(:refused(request, refusal)) }
+      @next_request += 1
     }
   }
 
@@ -99,7 +189,58 @@ pub fn Kitchen.after(self, command: Command) -> Kitchen? {
   next
 }
 
+fn Kitchen.advance(edit self, elapsed: Elapsed) {
+  claim @board.now == old @board.now + elapsed and extends(@board.timeline, old @board.timeline)
+  claim @next_request == old @next_request and @board.timers.size == old @board.timers.size
+  claim every id, was in old @board.timers { @board.timers[id] == timers.after(was, elapsed) }
+  claim every table_name: Text {
+    if elapsed == tick and (old self).is_on_course(table_name) {
+      @is_in_step(table_name)
+        and @time_left(table_name) == max((old self).time_left(table_name) - tick, 0s)
+    }
+  } by {
+    if @open_tickets.get(table_name) is some(open) {
+      ticket.tick_keeps_in_step(open, old @board, @board.timers)
+    }
+  }
+
+  claim every table_name: Text {
+    if elapsed == tick and (old self).is_on_course(table_name) {
+      finish_together(@board.timers, old @board.timers, table_name)
+    }
+  } by {
+    if @open_tickets.get(table_name) is some(open) {
+      ticket.tick_finishes_together(open, old @board, @board.timers)
+    }
+  }
+
+  @board.advance(elapsed)
+}
+
+// A table whose ticket and timers are as they were is as far along as it was.
+proof fn is_left_alone(was: Kitchen, now: Kitchen, table_name: Text) {
+  claim if was.open_tickets.get(table_name) == now.open_tickets.get(table_name)
+      and leaves_alone(now.board.timers, was.board.timers, table_name) {
+    now.is_in_step(table_name) == was.is_in_step(table_name)
+      and now.time_left(table_name) == was.time_left(table_name)
+  }
+
+  if was.open_tickets.get(table_name) is some(open)
+      and leaves_alone(now.board.timers, was.board.timers, table_name) {
+    ticket.other_tables_change_nothing(open, was.board.timers, now.board.timers)
+  }
+}
+
 fn Kitchen.carry_out(edit self, request: Frozen<Request>) {
+  claim every table_name: Text {
+    time = (old self).time_left(table_name)
+    if (old self).is_on_course(table_name) and not upsets(request, table_name, time) {
+      @is_in_step(table_name) and is_time_after(request, table_name, time, @time_left(table_name))
+    }
+  } by {
+    is_left_alone(old self, self, table_name)
+  }
+
   claim @board.now == old @board.now and extends(@board.timeline, old @board.timeline)
   claim @next_request == old @next_request and keeps_steps(@board.timers, old @board.timers)
   claim are_as_ordered(@board.timers, old @board.timers.size, request)
@@ -120,6 +261,19 @@ fn Kitchen.carry_out(edit self, request: Frozen<Request>) {
 
         invariant @board.timers.size == first + count_steps(recipes[..d])
         invariant first <= @board.timers.size and @board.timers[..first] == old @board.timers
+
+        spec name = request.table_name
+        spec time = (old self).time_left(name)
+
+        invariant every other: Text {
+          other == name or @open_tickets.get(other) == (old @open_tickets).get(other)
+        }
+
+        invariant if not (old @open_tickets).has(name) { @is_unstarted(name) }
+        invariant if (old self).is_on_course(name) and is_in_time(recipes, time) {
+          @is_in_step(name) and @time_left(name) == max(time, slowest(recipes[..d]))
+        }
+
         invariant every k in 0..d {
           are_steps_of(
             @board.timers,
@@ -143,29 +297,83 @@ fn Kitchen.carry_out(edit self, request: Frozen<Request>) {
   }
 }
 
-fn Kitchen.add_dish(edit self, table_name: Str, recipe: Recipe) -> Text {
+fn Kitchen.add_dish(edit self, table_name: Text, recipe: Recipe) -> Text {
   spec first = old @board.timers.size
   claim @board.now == old @board.now and extends(@board.timeline, old @board.timeline)
   claim @next_request == old @next_request
   claim @board.timers.size == first + recipe.steps.size
     and @board.timers[..first] == old @board.timers
   claim are_steps_of(@board.timers, first, recipe, table_name)
+  claim every other: Text {
+    other == table_name or @open_tickets.get(other) == (old @open_tickets).get(other)
+  }
+
+  spec time = (old self).time_left(table_name)
+  spec is_fresh = (old self).is_unstarted(table_name)
+  claim if is_fresh { @is_unstarted(table_name) }
+  claim if (old self).is_in_step(table_name)
+      and recipe.time() <= if is_fresh { horizon } else { time } {
+    @is_in_step(table_name) and @time_left(table_name) == max(time, recipe.time())
+  }
 
   edit open = @open_tickets.get_or_insert(table_name, Ticket.new(table_name))
   open.add(edit @board, recipe)
 }
 
 fn Kitchen.schedule(edit self) {
+  spec earlier = old @board.timers
   claim @board.now == old @board.now and extends(@board.timeline, old @board.timeline)
-  claim @next_request == old @next_request and @board.timers.size == old @board.timers.size
-  claim every id, was in old @board.timers { is_scheduled(@board.timers[id], was) }
+  claim @next_request == old @next_request and @board.timers.size == earlier.size
+  claim every id, was in earlier { is_scheduled(@board.timers[id], was) }
+  claim every table_name: Text {
+    if (old self).is_in_step(table_name) {
+      @is_on_course(table_name) and @time_left(table_name) == (old self).time_left(table_name)
+    }
+  } by {
+    if (old @open_tickets).get(table_name) is some(open) {
+      ticket.time_is_left_until_all_is_over(open, @board.timers)
+    }
+  }
+
+  claim every table_name: Text {
+    if is_done(@board.timers, table_name) { @is_on_course(table_name) }
+  }
 
   for _, open in @open_tickets {
-    invariant @board.timers.size == old @board.timers.size
-    invariant every id, was in old @board.timers { is_scheduled(@board.timers[id], was) }
+    invariant @board.timers.size == earlier.size
+    invariant every id, was in earlier { is_scheduled(@board.timers[id], was) }
+    invariant every name, other in @open_tickets {
+      if other.is_in_step(earlier) {
+        other.is_in_step(@board.timers)
+          and other.time_left(@board.timers) == other.time_left(earlier)
+          and (_rest.has(name) or other.is_under_way(@board.timers))
+      }
+    }
 
+    spec before = @board.timers
     open.schedule(edit @board)
+    prove every name, other in @open_tickets {
+      if name != open.table_name {
+        other.time_left(@board.timers) == other.time_left(before)
+          and other.is_in_step(@board.timers) == other.is_in_step(before)
+          and other.is_under_way(@board.timers) == other.is_under_way(before)
+      }
+    } by {
+      ticket.other_tables_change_nothing(other, before, @board.timers)
+    }
   }
 
   @open_tickets.retain((_, open) => not open.is_over(@board))
+}
+
+// A table that's on course is done when its time is up, and no sooner.
+pub proof fn time_left_is_true(kitchen: Kitchen, table_name: Text) {
+  require kitchen.is_on_course(table_name)
+
+  spec timers = kitchen.board.timers
+  claim (kitchen.time_left(table_name) == 0s) == is_done(timers, table_name)
+
+  if kitchen.open_tickets.get(table_name) is some(open) {
+    ticket.time_is_left_until_all_is_over(open, timers)
+  }
 }

@@ -172,14 +172,27 @@ pub proof fn tick_keeps_in_step(open: Ticket, board: Board, timers: [Timer]) {
   prove open.time_left(timers) == time - tick
 }
 
-// If any one dish has been cooked, the table needs no more time.
-pub proof fn no_dish_is_early(open: Ticket, timers: [Timer], id: Int) {
-  require open.is_on(timers), open.is_in_step(timers), open.time_left(timers) > 0s
-  require 0 <= id < timers.size, open.has(id)
-  claim any other in timers {
-    other.task.table_name == open.table_name
-      and other.task.dish == timers[id].task.dish
-      and other.phase is not :expired
+// Whether the dish that this is a step of has any that isn't over.
+pub spec fn dish_is_unfinished(timers: [Timer], task: Task) -> Bool {
+  any timer in timers {
+    timer.task.table_name == task.table_name
+      and timer.task.dish == task.dish
+      and not timer.is_over()
+  }
+}
+
+// While the table has time left after a tick, each dish that was unfinished still is.
+pub proof fn no_dish_is_early(open: Ticket, earlier: [Timer], timers: [Timer], id: Int) {
+  require open.is_on(earlier),
+    open.is_in_step(earlier),
+    open.is_in_step(timers),
+    open.time_left(timers) > 0s
+  require timers.size == earlier.size, every i, was in earlier { timers[i] == after(was, tick) }
+  require 0 <= id < earlier.size, open.has(id), not earlier[id].is_over()
+  claim dish_is_unfinished(timers, earlier[id].task)
+
+  prove every dish in open.dishes {
+    if dish.has(id) { dish.stages.any(stage => not timers[stage.id].is_over()) }
   }
 }
 
@@ -325,4 +338,29 @@ proof fn adding_keeps_in_step(
 
   prove added.is_due_in(timers, now.time_left(timers))
   prove every dish in was.dishes { dish.is_due_in(timers, now.time_left(timers)) }
+}
+
+pub proof fn tick_finishes_together(open: Ticket, board: Board, timers: [Timer]) {
+  spec earlier = board.timers
+
+  require open.is_on(earlier),
+    open.is_in_step(earlier),
+    open.is_under_way(earlier),
+    open.time_left(earlier) > 0s
+  require timers.size == earlier.size, every id, was in earlier { timers[id] == after(was, tick) }
+
+  claim (every id, timer in timers { not open.has(id) or timer.is_over() })
+    or every id, was in earlier {
+      if open.has(id) and not was.is_over() { dish_is_unfinished(timers, was.task) }
+    }
+
+  tick_keeps_in_step(open, board, timers)
+  time_is_left_until_all_is_over(open, timers)
+  if open.time_left(timers) > 0s {
+    prove every id, was in earlier {
+      if open.has(id) and not was.is_over() { dish_is_unfinished(timers, was.task) }
+    } by {
+      no_dish_is_early(open, earlier, timers, id)
+    }
+  }
 }

@@ -319,7 +319,13 @@ fn Ticket.has_paused_step(self, board: Board, lead: Duration) -> Bool {
   }))
 }
 
-pub fn Ticket.is_over(self, board: Board) -> Bool { @dishes.all(dish => dish.is_over(board)) }
+pub fn Ticket.is_over(self, board: Board) -> Bool {
+  claim if @is_on(board.timers) {
+    result == every id, timer in board.timers { not @has(id) or timer.is_over() }
+  }
+
+  @dishes.all(dish => dish.is_over(board))
+}
 
 // All that the scheduler does to a timer is to hold or start it, if it isn't paused.
 pub spec fn is_scheduled(now: Timer, was: Timer) -> Bool {
