@@ -60,6 +60,25 @@ spec fn tells_each_cancellation_once(timeline: [Prompt], timers: [Timer]) -> Boo
   }
 }
 
+// They're told to start a step at most once, and none runs or expires without that.
+spec fn tells_each_start_once(timeline: [Prompt], timers: [Timer]) -> Bool {
+  every id: TimerId {
+    told = times_told(timeline, id, :started)
+    if id >= timers.size or timers[id].is_unstarted() {
+      told == 0
+    } else {
+      told == 1 or (told == 0 and timers[id].phase is :canceled)
+    }
+  }
+}
+
+// A prompt gives the table, dish and step of the timer that it's about.
+spec fn names_the_right_steps(timeline: [Prompt], timers: [Timer]) -> Bool {
+  every prompt in timeline {
+    if prompt.news is :timer(id, _, task) { id < timers.size and task == timers[id].task }
+  }
+}
+
 // They're told to start a step only after they were told that each step it needs has finished.
 spec fn starts_follow_needs(timeline: [Prompt], timers: [Timer]) -> Bool {
   every i, prompt in timeline {
@@ -80,6 +99,8 @@ pub type Board {
   claim is_in_order(@timeline, @now)
   claim tells_each_expiry_once(@timeline, @timers)
   claim tells_each_cancellation_once(@timeline, @timers)
+  claim tells_each_start_once(@timeline, @timers)
+  claim names_the_right_steps(@timeline, @timers)
   claim starts_follow_needs(@timeline, @timers)
 
   // A step keeps the needs that it was ordered with, and only passing time uses up its timer.
