@@ -1,5 +1,5 @@
 // Raft as a few small steps, with no timers, pre-votes or retries. src/raft.stet proves that a node
-// takes only these steps. Nothing here runs.
+// takes only these steps, and safety.stet proves that they keep one log. Nothing here is compiled.
 import /src/raft { Body, Entry, Message, Prefix, ServerId, Term }
 
 // A leader has been told that each server has its first `matched` entries.
