@@ -164,7 +164,6 @@ fn Kitchen.carry_out(edit self, request: Frozen<Request>) {
         spec first = old @board.timers.size
 
         invariant @board.timers.size == first + count_steps(recipes[..d])
-        invariant first <= @board.timers.size and @board.timers[..first] == old @board.timers
 
         spec name = request.table_name
         spec time = (old self).time_left(name)

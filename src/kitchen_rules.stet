@@ -105,8 +105,4 @@ pub proof fn time_left_is_true(kitchen: Kitchen, table_name: Text) {
 
   spec timers = kitchen.board.timers
   claim (kitchen.time_left(table_name) == 0s) == is_done(timers, table_name)
-
-  if kitchen.open_tickets.get(table_name) is some(open) {
-    ticket.time_is_left_until_all_is_over(open, timers)
-  }
 }

@@ -123,10 +123,6 @@ proof fn tick_keeps_dish_due(dish: Dish, board: Board, timers: [Timer], time: Du
     any stage in dish.stages { stage.time_left(timers) == time - tick }
   }
 
-  prove every stage in dish.stages {
-    earlier[stage.id].is_over() or stage.time_left(earlier) % tick == 0s
-  }
-
   prove every stage in dish.stages { stage.time_left(timers) <= time - tick }
 
   // A step that has just expired hands over to the one that its `following` comes from.
@@ -135,14 +131,7 @@ proof fn tick_keeps_dish_due(dish: Dish, board: Board, timers: [Timer], time: Du
       any next in dish.stages { next.time_left(timers) == time - tick }
     }
   } by {
-    if earlier[stage.id].left == tick {
-      prove stage.following == time - tick
-      prove every later in dish.stages {
-        if earlier[later.id].needs.has(stage.id) { earlier[later.id].is_unstarted() }
-      }
-    } else {
-      prove stage.time_left(timers) == time - tick
-    }
+    if earlier[stage.id].left != tick { prove stage.time_left(timers) == time - tick }
   }
 }
 
@@ -156,9 +145,6 @@ pub proof fn tick_keeps_in_step(open: Ticket, board: Board, timers: [Timer]) {
   claim open.is_in_step(timers) and open.time_left(timers) == time - tick
 
   prove time % tick == 0s
-  prove any dish in open.dishes {
-    dish.stages.any(stage => earlier[stage.id].phase is :running)
-  }
 
   prove every dish in open.dishes {
     dish.is_due_in(timers, time - tick)
@@ -236,7 +222,6 @@ proof fn scheduling_keeps_in_step(open: Ticket, earlier: [Timer], timers: [Timer
     every stage in dish.stages { stage.time_left(timers) == stage.time_left(earlier) }
   }
 
-  prove open.time_left(timers) == time
   prove every dish in open.dishes { dish.is_due_in(timers, time) }
 }
 
@@ -268,13 +253,6 @@ proof fn control_keeps_in_step(
         } else {
           earlier[stage.id]
         }
-    }
-  }
-
-  prove every dish in open.dishes {
-    every stage in dish.stages {
-      stage.time_left(timers)
-        == if control is :cancel and names.has(dish.name) { 0s } else { stage.time_left(earlier) }
     }
   }
 

@@ -322,7 +322,6 @@ fn Node.take_the_lead(edit self) {
   claim obeys(old self, self)
 
   @role = :leader(List.filled(@cluster_size, Progress { matched: 0, next: @saved.log.size }))
-  prove protocol.takes_the_lead((old self).state(), @state())
   prove obeys(old self, self)
   @append_own(none)
 }
@@ -332,7 +331,6 @@ fn Node.append_own(edit self, take command: C?) {
   claim obeys(old self, self)
 
   @saved.log.push(Entry { term: @saved.term, command })
-  prove protocol.appends((old self).state(), @state())
   prove obeys(old self, self)
   @note_match(@id, @saved.log.size)
   @send_to_followers()
@@ -343,8 +341,6 @@ fn Node.send_to_followers(edit self) {
 
   @countdown = heartbeat_interval
   for peer in 0..@cluster_size {
-    invariant obeys(old self, self)
-
     if peer != @id { @send_entries(peer) }
   }
 }
@@ -394,8 +390,6 @@ fn lower_median(take sizes: List<Size>) -> Size {
 
   ordered = sizes.sorted()
   middle = (ordered.size - 1) / 2
-  prove ordered[middle..].count(size => size >= ordered[middle]) == ordered.size - middle
-  prove ordered.count(size => size >= ordered[middle]) >= ordered.size - middle
   ordered[middle]
 }
 

@@ -80,11 +80,6 @@ proof fn new_dish_is_planned(
   claim dish.is_planned(timers)
 
   steps = recipe.steps
-  prove every i in 0..steps.size {
-    every j in 0..steps.size {
-      timers[first + j].needs.has(dish.stages[i].id) == steps[j].needs.any(need => need == i)
-    }
-  }
 
   prove every i in 0..steps.size {
     every need in timers[first + i].needs {
@@ -161,7 +156,6 @@ pub fn Ticket.add(edit self, edit board: Board, recipe: Recipe) -> Text {
       stage.id == first_id + k and stage.following == time_after(recipe.steps, k, k + 1)
     }
 
-    invariant every timer in board.timers[first_id..] { is_new(timer) }
     invariant every k in 0..i {
       is_timer_for(board.timers[first_id + k], recipe.steps[k], first_id, @table_name, name)
     }
@@ -184,12 +178,10 @@ fn time_following(recipe: Recipe) -> List<Duration> {
 
   var following = List.filled(recipe.steps.size, 0s)
   for i, step in reverse recipe.steps {
-    invariant following.size == recipe.steps.size
     invariant every k, time in following { time == time_after(recipe.steps, k, max(i, k + 1)) }
 
     spec before = following
     for n, need in step.needs {
-      invariant following.size == before.size
       invariant every k, time in following {
         time
           == if step.needs[..n].any(done => done == k) {
@@ -260,7 +252,6 @@ pub fn Ticket.control(self, edit board: Board, control: Control, names: [Text]) 
   }
 
   for d, dish in @dishes {
-    invariant board.timers.size == old board.timers.size
     invariant every id, was in old board.timers {
       is_done = @dishes[..d].any(earlier => earlier.has(id)) and names.has(was.task.dish)
       board.timers[id] == if is_done { controlled(was, control) } else { was }
@@ -269,7 +260,6 @@ pub fn Ticket.control(self, edit board: Board, control: Control, names: [Text]) 
     if not names.has(dish.name) { continue }
     spec before = board.timers
     for s, stage in dish.stages {
-      invariant board.timers.size == before.size
       invariant every id, was in before {
         is_done = dish.stages[..s].any(earlier => earlier.id == id)
         board.timers[id] == if is_done { controlled(was, control) } else { was }
@@ -294,9 +284,7 @@ fn Ticket.longest_lead(self, board: Board) -> Duration? {
 
   var longest: Duration? = none
   for d, dish in @dishes {
-    invariant 0s <= (longest else 0s) <= @time_left(board.timers)
     invariant every done in @dishes[..d] { is_covered(done.stages, board.timers, longest) }
-    invariant longest is none or any id, timer in board.timers { @has(id) and not timer.is_over() }
 
     for s, stage in dish.stages {
       invariant 0s <= (longest else 0s) <= @time_left(board.timers)

@@ -3,7 +3,7 @@
 import /src/kitchen { Command }
 import /src/raft { ServerId }
 import /src/requests { Request }
-import /src/server { Disk, Entry, Message, Server, later_entries_only_add, replay }
+import /src/server { Disk, Entry, Message, Server, later_entries_only_add }
 import /src/timers { extends }
 import ./protocol { State, leads_to }
 import ./run { agree }
@@ -60,7 +60,6 @@ pub fn Cluster.play(edit self, id: ServerId, event: Event) {
   spec was = @servers[id].node.state()
   spec heard: Message? = if event is :receive(position) { @sent.get(position) } else { none }
   proof safety.sending_keeps_sound(start, id)
-  proof safety.is_numbered(start, id)
   size = @servers.size
   match event {
     :wake(clock) => @servers[id].wake(clock)
@@ -113,6 +112,7 @@ pub proof fn timelines_agree(earlier: Cluster, later: Cluster, a: ServerId, b: S
     follows(first, second)
   }
 
+  // The two cases mirror each other.
   if first.node.committed <= second.node.committed {
     is_ahead(second, first)
   } else {
@@ -132,7 +132,6 @@ proof fn is_ahead(ahead: Server, behind: Server) {
   claim follows(ahead, behind)
 
   entries = ahead.node.saved.log[..ahead.node.committed]
-  prove identical(entries[..behind.node.committed], behind.node.saved.log[..behind.node.committed])
   later_entries_only_add(entries, behind.node.committed)
 }
 

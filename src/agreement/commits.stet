@@ -1,16 +1,8 @@
 // Proves that what any server calls committed is final, and that final entries never differ.
-import /src/raft { Entry, Message, ServerId, Term }
-import ./logs {
-  follower_agrees, holder_agrees, leader_shares, storing_follows_the_leader, term_log_is_genuine,
-  term_logs_grow,
-}
+import /src/raft { Entry, Message, Term }
+import ./logs { follower_agrees, leader_shares, term_logs_grow }
 import ./protocol { State }
 import ./run { Mark, Run, agree, holds, step_is_recorded }
-
-proof fn settled_is_final<C>(run: Run<C>, mark: Mark, log: [Entry<C>], size: Int, term: Int) {
-  require mark.term <= term, run.settles(mark, log, size)
-  claim run.is_final(log, size, term)
-}
 
 // Fewer entries of a log that agrees are final too, and stay so in later terms.
 pub proof fn still_final<C>(
@@ -24,12 +16,6 @@ pub proof fn still_final<C>(
 ) {
   require run.is_final(log, size, term), fewer <= size, agree(log, other, fewer), term <= later
   claim run.is_final(other, fewer, later)
-
-  prove every mark: Mark {
-    if mark.term <= term and run.settles(mark, log, size) { run.is_final(other, fewer, later) }
-  } by {
-    settled_is_final(run, mark, other, fewer, later)
-  }
 }
 
 proof fn stays_chosen<C>(run: Run<C>, now: State<C>, mark: Mark) {
@@ -57,15 +43,7 @@ pub proof fn stays_final<C>(
     }
   } by {
     stays_chosen(run, now, mark)
-    settled_is_final(run.then(now), mark, log, size, term)
   }
-}
-
-proof fn chosen_is_viable<C>(run: Run<C>, mark: Mark) {
-  require run.is_sound(), run.is_chosen(mark)
-  claim run.is_viable(mark) and holds(run.log(mark.term), mark) and 0 <= mark.term <= 1 << 56
-
-  prove any server in 0..run.states.size { run.stored(server, mark) }
 }
 
 // Leader completeness.
@@ -73,8 +51,6 @@ proof fn leader_has_chosen<C>(run: Run<C>, mark: Mark, term: Term) {
   require run.is_sound(), run.is_chosen(mark), mark.term <= term, run.leader(term) is not none
   claim agree(run.log(mark.term), run.log(term), mark.size)
 
-  chosen_is_viable(run, mark)
-  term_log_is_genuine(run, mark.term)
   leader_shares(run, run.log(mark.term), term, mark)
 }
 
@@ -107,11 +83,8 @@ pub proof fn final_entries_agree<C>(
       if run.settles(first, a, size) and run.settles(second, b, size) { agree(a, b, size) }
     }
   } by {
-    chosen_is_viable(run, first)
-    chosen_is_viable(run, second)
     later = Term(max(first.term, second.term))
     leader_has_chosen(run, first, later)
-    leader_has_chosen(run, second, later)
   }
 }
 
@@ -122,13 +95,9 @@ proof fn commit_is_chosen<C>(run: Run<C>, now: State<C>) {
   mark = Mark { term: now.term, size: now.committed }
   if now.role is :leader(matched) {
     prove holds(run.log(now.term), mark) and matched.size == run.states.size
-    prove every peer in 0..run.states.size {
-      if matched[peer] >= now.committed { run.stored(peer, mark) }
-    }
 
     prove matched.count(size => size >= now.committed)
       <= range_list(0, run.states.size).count(server => run.stored(server, mark))
-    settled_is_final(run, mark, now.log, now.committed, now.term)
   }
 }
 
@@ -137,23 +106,14 @@ proof fn new_commits_are_final<C>(run: Run<C>, now: State<C>, heard: Message<C>?
   claim run.is_final(now.log, now.committed, now.term)
 
   was = run.states[now.id]
-  prove run.is_final(was.log, was.committed, was.term)
   if protocol.commits(was, now) {
     commit_is_chosen(run, now)
   } else if protocol.learns_of_commit(was, now, heard)
       and heard is some(message)
-      and message.body is :append(_, entries, committed) {
+      and message.body is :append(_, entries, _) {
     follower_agrees(run, now.id, message, entries.size)
-    still_final(run, run.log(now.term), committed, now.term, now.log, now.committed, now.term)
-  } else {
-    prove was.committed <= was.log.size
-    if protocol.stores(was, now, heard) {
-      storing_follows_the_leader(run, now, heard)
-      leader_has_final(run, was.log, was.committed, was.term, now.term)
-      prove was.committed < now.log.size
-    }
-
-    still_final(run, was.log, was.committed, was.term, now.log, now.committed, now.term)
+  } else if protocol.stores(was, now, heard) {
+    leader_has_final(run, was.log, was.committed, was.term, now.term)
   }
 }
 

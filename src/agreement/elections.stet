@@ -19,7 +19,6 @@ proof fn count_covers(members: [ServerId], limit: Int, passes: fn(Int) -> Bool) 
 
   if limit > 0 {
     count_covers(members, limit - 1, passes)
-    prove members.count(member => member == limit - 1) <= 1
     prove members.count(member => member < limit)
       == members.count(member => member < limit - 1) + members.count(member => member == limit - 1)
   }

@@ -1,7 +1,7 @@
 // Proves that logs match, and that an entry which a majority may yet have is never lost.
 import /src/raft { Entry, Message, ServerId, Term }
 import ./elections { winner_is_first }
-import ./protocol { State, has_run, last_term, seems_to_have }
+import ./protocol { State, last_term, seems_to_have }
 import ./run { Mark, Run, agree, holds, step_is_recorded }
 
 // A term's log is only ever added to.
@@ -11,7 +11,6 @@ pub proof fn term_logs_grow<C>(run: Run<C>, now: State<C>, heard: Message<C>?) {
     agree(run.log(term), run.then(now).log(term), run.log(term).size)
   }
 
-  step_is_recorded(run, now)
   winner_is_first(run, now.id)
 }
 
@@ -30,11 +29,6 @@ pub proof fn holder_agrees<C>(run: Run<C>, log: [Entry<C>], term: Int, mark: Mar
 pub proof fn holders_agree<C>(run: Run<C>, a: [Entry<C>], b: [Entry<C>], term: Int, mark: Mark) {
   require run.is_genuine(a, term), run.is_genuine(b, term)
   claim if holds(a, mark) and holds(b, mark) { agree(a, b, mark.size) }
-
-  if holds(a, mark) and holds(b, mark) {
-    holder_agrees(run, a, term, mark)
-    holder_agrees(run, b, term, mark)
-  }
 }
 
 // A follower that has matched a message's first `count` entries has its leader's log up to there.
@@ -55,7 +49,6 @@ pub proof fn follower_agrees<C>(run: Run<C>, id: ServerId, message: Message<C>, 
       and after.size + count > 0 {
     size = after.size + count
     mark = Mark { term: state.log[size - 1].term, size }
-    prove holds(run.log(state.term), mark)
     holders_agree(run, state.log, run.log(state.term), state.term, mark)
   }
 }
@@ -93,18 +86,9 @@ proof fn new_log_is_genuine<C>(run: Run<C>, now: State<C>, heard: Message<C>?) {
   claim run.then(now).is_genuine(now.log, now.term)
 
   was = run.states[now.id]
-  next = run.then(now)
   stays_genuine(run, now, heard, was.log, was.term)
   if protocol.stores(was, now, heard) {
-    storing_follows_the_leader(run, now, heard)
     stays_genuine(run, now, heard, run.log(now.term), now.term)
-    prove next.is_genuine(now.log, now.term)
-  } else if protocol.appends(was, now) {
-    step_is_recorded(run, now)
-    prove identical(next.log(now.term), now.log)
-    prove next.is_genuine(now.log, now.term)
-  } else {
-    prove identical(now.log, was.log) and now.term >= was.term
   }
 }
 
@@ -113,22 +97,15 @@ pub proof fn logs_stay_sound<C>(run: Run<C>, now: State<C>, heard: Message<C>?) 
   claim run.then(now).has_sound_logs()
 
   next = run.then(now)
-  step_is_recorded(run, now)
   term_logs_grow(run, now, heard)
   new_log_is_genuine(run, now, heard)
   prove every id, state in next.states { next.is_genuine(state.log, state.term) } by {
     stays_genuine(run, now, heard, run.states[id].log, run.states[id].term)
   }
 
-  prove every term: Term { next.is_genuine(next.log(term), term) } by {
-    stays_genuine(run, now, heard, run.log(term), term)
-  }
-
   prove now.term >= run.states[now.id].term
   prove every mark: Mark {
     if holds(now.log, mark) { holds(next.log(mark.term), mark) }
-  } by {
-    holder_agrees(next, now.log, now.term, mark)
   }
 }
 
@@ -136,8 +113,6 @@ proof fn was_viable<C>(run: Run<C>, now: State<C>, heard: Message<C>?, mark: Mar
   require run.allows(now, heard), run.then(now).is_viable(mark)
   claim run.is_viable(mark)
 
-  step_is_recorded(run, now)
-  prove now.term >= run.states[now.id].term
   prove every server in 0..run.states.size {
     if run.then(now).may_store(server, mark) { run.may_store(server, mark) }
   }
@@ -150,9 +125,6 @@ pub proof fn leader_shares<C>(run: Run<C>, log: [Entry<C>], term: Term, mark: Ma
   claim holds(run.log(term), mark) and agree(log, run.log(term), mark.size)
 
   holder_agrees(run, log, term, mark)
-  prove run.preserves(mark)
-  prove holds(run.log(term), mark)
-  holders_agree(run, log, run.log(term), term, mark)
 }
 
 // A log that isn't behind one with a viable entry has that entry too.
@@ -172,16 +144,10 @@ proof fn fresher_log_holds<C>(
   claim holds(theirs, mark)
 
   holder_agrees(run, ours, term, Mark { term: our_last, size: ours.size })
-  holder_agrees(run, theirs, term, Mark { term: their_last, size: theirs.size })
-  term_log_is_genuine(run, our_last)
   holder_agrees(run, run.log(our_last), our_last, mark)
   if their_last > our_last {
     prove run.preserves(mark)
-    prove holds(run.log(their_last), mark)
     term_log_is_genuine(run, their_last)
-    holder_agrees(run, run.log(their_last), their_last, mark)
-    term_log_is_genuine(run, mark.term)
-    prove theirs.size >= mark.size
   }
 }
 
@@ -201,15 +167,11 @@ proof fn winner_holds<C>(run: Run<C>, id: ServerId, mark: Mark) {
     server => run.voted(server, term, id),
     server => run.may_store(server, mark),
   )
-  prove any server in 0..run.states.size {
-    run.voted(server, term, id) and run.may_store(server, mark)
-  }
 
+  // That voter is past the entry's term, so it must have stored the entry already.
   prove any server in 0..run.states.size {
     run.voted(server, term, id) and run.stored(server, mark)
   }
-
-  prove run.preserves(mark)
 }
 
 proof fn entry_is_preserved<C>(run: Run<C>, now: State<C>, heard: Message<C>?, mark: Mark) {

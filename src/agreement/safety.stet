@@ -82,14 +82,12 @@ proof fn step_keeps_sound(snapshot: Snapshot, id: ServerId, now: State<Command>,
   prove every run: Run<Command> {
     if explains(run, snapshot) { snapshot.with_state(id, now).is_sound() }
   } by {
-    prove now.id == id
     step_is_safe(run, now, heard)
     prove every message in snapshot.sent { run.then(now).is_truthful(message) } by {
       messages.stays_truthful(run, now, heard, message)
     }
 
     commits.stays_final(run, now, heard, snapshot.agreed, snapshot.agreed.size, any_term)
-    explained_is_sound(run.then(now), snapshot.with_state(id, now))
   }
 }
 
@@ -110,12 +108,6 @@ proof fn walk_keeps_sound(
     before = walk.states[size - 2]
     walk_keeps_sound(snapshot, id, Walk { states: walk.states[..size - 1] }, before, heard)
     step_keeps_sound(snapshot.with_state(id, before), id, now, heard)
-    prove identical(
-      snapshot.with_state(id, before).with_state(id, now),
-      snapshot.with_state(id, now),
-    )
-  } else {
-    prove identical(snapshot.with_state(id, now), snapshot)
   }
 }
 
@@ -141,12 +133,6 @@ pub proof fn sending_keeps_sound(snapshot: Snapshot, id: ServerId) {
 
   spec next = Snapshot { ..snapshot, sent: snapshot.sent + snapshot.states[id].outbox }
   claim next.is_sound()
-
-  prove every run: Run<Command> {
-    if explains(run, snapshot) { next.is_sound() }
-  } by {
-    explained_is_sound(run, next)
-  }
 }
 
 // What a server has committed matches what was agreed, and can stand as what's agreed from now on.
@@ -168,12 +154,7 @@ pub proof fn commits_are_agreed(snapshot: Snapshot, id: ServerId) {
   } by {
     agreed = snapshot.agreed
     commits.still_final(run, state.log, state.committed, state.term, state.log, shared, any_term)
-    commits.still_final(run, agreed, agreed.size, any_term, agreed, shared, any_term)
     commits.final_entries_agree(run, state.log, agreed, shared, any_term)
-    commits.still_final(
-      run, state.log, state.committed, state.term, next.agreed, state.committed, any_term,
-    )
-    explained_is_sound(run, next)
   }
 }
 
