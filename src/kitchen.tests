@@ -142,6 +142,34 @@ test "canceling a table leaves other tables alone" {
   expect kitchen.board.timers.map(timer => timer.phase.name) == ["canceled", "canceled", "expired"]
 }
 
+test "each dish of one recipe has its own name, and is canceled alone" {
+  var kitchen = Kitchen.new()
+  kitchen.ask(:order([salad, salad, salad]))
+  kitchen.ask(:control(:cancel, "salad/2"))
+  kitchen.wait(2)
+  expect kitchen.told().ends_with("2 serve salad, salad/3")
+}
+
+test "a control for a table is announced for just its unfinished dishes" {
+  var kitchen = Kitchen.new()
+  kitchen.ask(:order([steak, salad]))
+  kitchen.ask(:control(:cancel, "salad"))
+  kitchen.ask(:control(:pause, none))
+  expect kitchen.told().ends_with("0 paused steak\n0 steak: pause sear")
+}
+
+test "an order that's just in time finishes with its table, and a later one doesn't" {
+  (delay, salad_ends) = each((5, 7), (6, 8))
+  var kitchen = Kitchen.new()
+  kitchen.ask(:order([steak]))
+  kitchen.wait(delay)
+  kitchen.ask(:order([salad]))
+  kitchen.wait(10)
+  expect kitchen.told().ends_with(
+    "7 steak: finish rest\n{salad_ends} salad: finish toss\n{salad_ends} serve steak, salad"
+  )
+}
+
 test "a pause stops a dish's timers, and holds the rest of its table" {
   var kitchen = Kitchen.new()
   kitchen.ask(:order([steak, salad]))

@@ -163,3 +163,73 @@ test "under chaos, servers agree, every request is answered, and no step is cut 
 test "a lone server that's cut off still prompts on time" {
   check_as_a_cook(play("servers 1\nat 3s order 7 steak\nat 4s isolate s1 for 20s"))
 }
+
+fn World.quiet(servers: Size) -> World {
+  World {
+    machines: List.filled_by(servers, id => Machine.new(id, servers, u64(id))),
+    network: Network.new<Packet>(scenario.Conditions {}, 1),
+    chaos: none,
+    screen: Screen.new(servers),
+  }
+}
+
+fn World.wait(edit self, time: Duration) {
+  end = @now + time
+  while @now < end { @step() }
+}
+
+fn World.log_size(self, id: ServerId) -> Int {
+  (@machines[id].server() else panic("it's on")).node.saved.log.size
+}
+
+test "an isolated server neither hears nor is heard" {
+  var world = World.quiet(3)
+  world.wait(3s)
+  leader = world.leader() else panic("there's a leader by now")
+  follower = (leader + 1) % 3
+  world.strike(:server(follower), :isolate(none))
+  heard = world.log_size(follower)
+  world.wait(2s)
+  expect world.log_size(follower) == heard and world.log_size(leader) > heard
+
+  world.strike(:leader, :isolate(none))
+  world.wait(20ms)  // What it had already sent still arrives.
+  heard_by_other = world.log_size((leader + 2) % 3)
+  world.wait(2s)
+  expect world.log_size((leader + 2) % 3) == heard_by_other
+}
+
+test "what a server rebuilds after a restart is compared with what the cooks were shown" {
+  var world = World.quiet(1)
+  world.terminal.ask(0s, "7", :control(:pause, none))
+  world.wait(70s)
+  expect world.screen.shown.size == 1
+
+  // The screen is made to have shown something else, and to believe that the server did too.
+  world.screen = Screen.new(1)
+  world.screen.report(0, [Prompt { at: 0s, news: :notice(:ready("7", [])) }])
+  world.wait(1s)
+  world.strike(:leader, :crash(1s))
+  expect world.wait(2s) fails screen.Disagreement { server: 0, position: 0 }
+}
+
+type Jump = Int where 81 <= it <= 86_400_000
+type Round = Int where 0 <= it <= 15
+type Jumps = List<(Round, Bool, Jump)> where it.size <= 12
+
+test "however a leader's clock is set, agreed time never gets ahead of true time" (
+  jumps: Jumps,
+  seed: u64,
+) {
+  var text = "at 0s order 7 steak\nat 8s crash leader for 2s\n"
+  for i, (round, is_forward, ms) in jumps {
+    // Each falls in a lap of its own, since two in one could cancel out to a small one.
+    text.add(
+      "at {round * 1200 + i * 100}ms skew leader {if is_forward { "+" } else { "-" }}{ms}ms\n"
+    )
+  }
+
+  history = play(text, seed)
+  expect was_shown(history, "serve steak") and history.agreed_time < history.ended_at
+  check_as_a_cook(history)
+}
