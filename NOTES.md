@@ -28,7 +28,8 @@
 - A step starts at the last moment that doesn't delay its table. One that could start sooner is
   announced as held, once. Stoves and cooks are unlimited, and tables never wait for each other.
 - An order for a table that's still cooking joins it, and steps that haven't started wait for it.
-  Once a table has been served, its next order begins afresh.
+  It's too late if one of its dishes takes longer than the table has left. Once a table has been
+  served, its next order begins afresh.
 - A pause stops a dish's timers, and holds any other step that would get ahead of it. Steps that are
   already running go on. Pausing or resuming twice changes nothing, and a table's pause doesn't
   cover dishes that are ordered later.
