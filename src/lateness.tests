@@ -31,6 +31,16 @@ test "a failover is charged to the prompts that it delayed, and not to later one
   expect judge.lateness(103s, timer(100s, 1, :expired)) == 0s
 }
 
+test "a request that changes nothing doesn't hide a failover from the next start" {
+  var judge = Judge.new([0s, 30s])
+  _ = judge.lateness(0s, answer(0s, 0))
+  _ = judge.lateness(0s, timer(0s, 0, :started))
+
+  // Agreed time loses 20s here, and then someone resumes a table that isn't paused.
+  _ = judge.lateness(30s, answer(10s, 1))
+  expect judge.lateness(60s, timer(40s, 1, :started)) == 20s
+}
+
 test "a pause isn't lateness, even with an outage in it, and a fast clock is early" {
   var judge = Judge.new([0s, 20s, 500s])
   _ = judge.lateness(0s, answer(0s, 0))
