@@ -1,5 +1,6 @@
+import ./kitchen { Command, Kitchen }
 import ./prompts { Change, Task }
-import ./requests { Request }
+import ./requests { Action, Control, Recipe, Request, Step }
 
 fn answer(agreed: Duration, number: Size, table_name: Str = "7") -> Prompt {
   request = Request { number, table_name, action: :control(:resume, none) }
@@ -61,4 +62,70 @@ test "serving is due when the last timer was, whichever expiry is listed first" 
   _ = judge.lateness(63s, timer(60s, first, :expired))
   _ = judge.lateness(63s, timer(60s, 1 - first, :expired))
   expect judge.lateness(63s, Prompt { at: 60s, news: :notice(:ready("7", [])) }) == 1s
+}
+
+// A real kitchen, and a true clock. `lost` is how long agreed time has stood still since a start.
+type Shift {
+  kitchen: Kitchen = Kitchen.new(),
+  judge: Judge = Judge.new([]),
+  now: Duration = 0s,
+  lost: Duration = 0s,
+}
+
+fn Shift.apply(edit self, command: Command) {
+  seen = @kitchen.board.timeline.size
+  @kitchen.apply(command)
+  lost = @lost
+  for prompt in @kitchen.board.timeline[seen..] {
+    late = @judge.lateness(@now, prompt)
+    if prompt.news is :timer(_, :started, _) {
+      expect late == lost
+      @lost = 0s
+    }
+  }
+}
+
+fn Shift.ask(edit self, take action: Action) {
+  number = @judge.requests_made_at.size
+  @judge.requests_made_at.push(@now)
+  @apply(:request(Frozen.of(Request { number, table_name: "7", action })))
+}
+
+fn Shift.wait(edit self, seconds: Int) {
+  for _ in 0..seconds {
+    @now += 1s
+    @apply(:elapse(1s))
+  }
+}
+
+fn dish(name: Str, length: Duration) -> Recipe {
+  Recipe { name, steps: [Step { name: "cook", length }] }
+}
+
+type Seconds = Int where 1 <= it <= 30
+type Holds = List<Seconds> where 1 <= it.size <= 4
+type Move = wait(Seconds) | outage(Seconds) | order_garnish | control_garnish(Control) | resume_all
+type Moves = List<Move> where it.size <= 20
+
+test "a start is late by the time lost since the one before, whatever else the table asks" (
+  holds: Holds,
+  moves: Moves,
+) {
+  var shift = Shift {}
+  shift.ask(:order([dish("roast", 1h)] + holds.map(hold => dish("side", 1h - hold * 1s))))
+  for move in moves {
+    match move {
+      :wait(seconds) => shift.wait(seconds)
+      :outage(seconds) => {
+        shift.now += seconds * 1s
+        shift.lost += seconds * 1s
+      }
+      :order_garnish => shift.ask(:order([dish("garnish", 1s)]))
+      :control_garnish(control) => shift.ask(:control(control, "garnish"))
+      :resume_all => shift.ask(:control(:resume, none))
+    }
+  }
+
+  shift.wait(30)
+  expect shift.kitchen.board.timers.count(timer => timer.phase is :running) == holds.size + 1
 }
