@@ -1,8 +1,8 @@
 // Works out how late each prompt was, in true time. A negative answer means that it was early.
 import ./prompts { Prompt, TimerId }
 
-// When a prompt was shown and when it should have been, both in true time, and its agreed time.
-type Timing { shown: Duration, due: Duration, agreed: Duration }
+// The true time at which a prompt should have been shown, and its agreed time.
+type Timing { due: Duration, agreed: Duration }
 
 // The true time at which a timer should end, or while it's paused, how much it has left.
 type Countdown = ends_at(Duration) | left(Duration)
@@ -11,6 +11,8 @@ pub type Judge {
   requests_made_at: List<Duration>,
   countdowns: Map<TimerId, Countdown> = Map(),
   latest_by_table: Map<Text, Timing> = Map(),
+  // How far agreed time was behind true time when each table last started or resumed a step.
+  lag_by_table: Map<Text, Duration> = Map(),
 }
 
 pub fn Judge.new(take requests_made_at: List<Duration>) -> Judge { Judge { requests_made_at } }
@@ -18,7 +20,7 @@ pub fn Judge.new(take requests_made_at: List<Duration>) -> Judge { Judge { reque
 // Call this for every prompt, in order.
 pub fn Judge.lateness(edit self, shown: Duration, prompt: Prompt) -> Duration {
   due = @due(prompt)
-  var timing = Timing { shown, due, agreed: prompt.at }
+  var timing = Timing { due, agreed: prompt.at }
 
   // What follows from several expiries at once is due when the last of them was.
   if prompt.news is :timer(_, :expired, _)
@@ -28,6 +30,10 @@ pub fn Judge.lateness(edit self, shown: Duration, prompt: Prompt) -> Duration {
   }
 
   @latest_by_table[prompt.table_name()] = timing
+  if prompt.news is :timer(_, :started | :resumed, _) {
+    @lag_by_table[prompt.table_name()] = shown - prompt.at
+  }
+
   @follow_timer(shown, prompt)
   shown - due
 }
@@ -39,14 +45,13 @@ fn Judge.due(self, prompt: Prompt) -> Duration {
   // An expiry is due once a cook who follows the screen has given the step its full length.
   if prompt.news is :timer(id, :expired, _) { return @end_of(id) }
 
-  // Anything else is due together with the table's previous prompt if it follows from that one,
-  // and otherwise as long after that was shown as agreed time says.
+  // Anything else is due together with the table's previous prompt if it follows from that one.
   previous = @latest_by_table.get(prompt.table_name()) else panic("a table begins with its order")
-  if prompt.at == previous.agreed {
-    previous.due
-  } else {
-    previous.shown + (prompt.at - previous.agreed)
-  }
+  if prompt.at == previous.agreed { return previous.due }
+
+  // That leaves a held step's start, which is paced by the steps that are running.
+  lag = @lag_by_table.get(prompt.table_name()) else panic("time only moves a running table")
+  prompt.at + lag
 }
 
 fn Judge.end_of(self, id: TimerId) -> Duration {
