@@ -233,3 +233,9 @@ test "however a leader's clock is set, agreed time never gets ahead of true time
   expect was_shown(history, "serve steak") and history.agreed_time < history.ended_at
   check_as_a_cook(history)
 }
+
+test "a stopped clock doesn't keep a server with a good one from being elected" {
+  order = "at 3s order 7 steak"
+  expect was_shown(play("{order}\nat 0s drift s2 -100%\nat 5s crash leader"), "serve steak")
+  expect was_shown(play("servers 2\n{order}\nat 5s drift leader -100%"), "serve steak")
+}
