@@ -239,3 +239,48 @@ test "a stopped clock doesn't keep a server with a good one from being elected" 
   expect was_shown(play("{order}\nat 0s drift s2 -100%\nat 5s crash leader"), "serve steak")
   expect was_shown(play("servers 2\n{order}\nat 5s drift leader -100%"), "serve steak")
 }
+
+type Drifts = List<scenario.Drift> where 1 <= it.size <= 4
+
+// Returns the true times at which leaders were elected.
+fn elections(history: History) -> List<Duration> {
+  history.events.filter_map(event => if event.sight is :incident(:elected(_, _, _)) {
+    event.at
+  } else {
+    none
+  })
+}
+
+test "one good clock in a majority soon replaces a leader, however the other clocks run" (
+  drifts: Drifts,
+  seed: u64,
+) {
+  // s1 leads first, since the other clocks are stopped until then. s2 has the good clock.
+  servers = drifts.size + 2
+  var text = "servers {servers}\nat 3s order 7 salad\nat 3s drift s2 0%\n"
+  for number in 2..=servers { text.add("at 0s drift s{number} -100%\n") }
+  for i, drift in drifts { text.add("at 4s drift s{i + 3} {F64(drift) / 1e4}%\n") }
+
+  // Only a bare majority stays up, so all of it has to back the winner.
+  (fault, crashed) = each(("crash s1", 1), ("drift s1 -100%", 0))
+  text.add("at 5s {fault}\n")
+  for i in 0..(servers - 1) / 2 - crashed { text.add("at 5s crash s{servers - i}\n") }
+
+  expect elections(play(text + "at 20s resume 7", seed)).any(at => 5s < at < 20s)
+}
+
+test "followers that return don't depose a working leader, however often they're heard to ask" (
+  seed: u64,
+) {
+  history = play(
+    """
+      servers 5
+      duplicates 100%
+      at 0s isolate s4 for 9s
+      at 0s isolate s5 for 9s
+      at 3s order 7 steak
+      """,
+    seed,
+  )
+  expect elections(history).all(at => at < 9s) and was_shown(history, "serve steak")
+}
