@@ -8,6 +8,10 @@
   prompt is measured from its own cause, so one failover isn't charged to every later prompt.
 - **What do pauses and cancellations act on?** Here it's a dish or a whole table. A single step
   can't be canceled, since the steps that depend on it could then never start.
+- **Must the kitchen outlast any stopped clock?** Here a server with one still votes, but never
+  stands for election or resends by itself. So if it alone has the latest entries when the leader is
+  lost, nobody leads until another server returns. Standing when it's asked would mend that, at the
+  cost of more split votes.
 
 ## Rules that must always hold
 1. Agreed time never runs backward.

@@ -55,7 +55,7 @@ pub type Node<C: Copy + Owned> {
   role: Role = :follower,
   // A leader sends a heartbeat when this runs out, and others seek election.
   countdown: Duration,
-  // It gives no pre-vote until this runs out, as it has heard from a leader.
+  // It refuses a pre-vote until this runs out, as it has heard from a leader, or sent as one.
   loyalty: Duration = 0s,
   rng: random.Rng,
   outbox: List<Message<C>> = [],
@@ -252,8 +252,10 @@ fn Node.seek_backing(edit self) {
 fn Node.consider_hopeful(edit self, hopeful: ServerId, theirs: Prefix) {
   claim obeys(old self, self)
 
-  has_leader = @is_leader() or @loyalty > 0s
-  if not has_leader and not @is_ahead_of(theirs) { @send(hopeful, :pre_vote) }
+  // A refusal uses up its loyalty, which a slow clock could otherwise keep for ever. A leader
+  // that's working soon renews it.
+  is_loyal = replace(edit @loyalty, 0s) > 0s
+  if not is_loyal and not @is_ahead_of(theirs) { @send(hopeful, :pre_vote) }
 }
 
 fn Node.count_pre_vote(edit self, backer: ServerId) {
@@ -340,6 +342,7 @@ fn Node.send_to_followers(edit self) {
   claim obeys(old self, self)
 
   @countdown = heartbeat_interval
+  @loyalty = shortest_election_timeout
   for peer in 0..@cluster_size {
     if peer != @id { @send_entries(peer) }
   }
