@@ -284,3 +284,8 @@ test "followers that return don't depose a working leader, however often they're
   )
   expect elections(history).all(at => at < 9s) and was_shown(history, "serve steak")
 }
+
+test "a run whose work is done doesn't wait for a server that can't catch up" {
+  crashes = "at 9s crash s1 for 1h\nat 9s crash s2\nat 9s crash s3 for 1s\nat 11s skew s3 1h"
+  expect play("at 3s order 7 salad\n{crashes}").ended_at <= 21s
+}
