@@ -289,3 +289,30 @@ test "a run whose work is done doesn't wait for a server that can't catch up" {
   crashes = "at 9s crash s1 for 1h\nat 9s crash s2\nat 9s crash s3 for 1s\nat 11s skew s3 1h"
   expect play("at 3s order 7 salad\n{crashes}").ended_at <= 21s
 }
+
+type Minutes = Int where 0 <= it <= 20
+type Trouble = crash(Minutes?) | isolate(Minutes?) | stop_clock
+type Troubles = List<Trouble> where it.size <= 4
+
+test "a run ends within 10s of its work and its last line, whatever state the servers are in" (
+  troubles: Troubles,
+  seed: u64,
+) {
+  var plan = parser.parse("{menu}\nservers {troubles.size + 1}\nat 3s order 7 salad")
+  for id, trouble in troubles {
+    fault: Fault = match trouble {
+      :crash(minutes) => :crash(minutes.map(count => count * 1m))
+      :isolate(minutes) => :isolate(minutes.map(count => count * 1m))
+      :stop_clock => :drift(-1_000_000)
+    }
+
+    plan.cues.push(Cue { at: 19s, happening: :fault(:server(id), fault) })
+  }
+
+  // The last server restarts, and so has to catch up.
+  plan.cues.push(Cue { at: 19s, happening: :fault(:server(troubles.size), :crash(0s)) })
+  plan.cues.push(Cue { at: 20s, happening: :fault(:leader, :skew(1h)) })
+  history = run(plan, seed)
+  expect was_shown(history, "serve salad") and not history.is_stalled
+  expect 20s <= history.ended_at <= 30s
+}
