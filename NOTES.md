@@ -48,5 +48,6 @@
 - Elections time out after 1s to 2s, so the first leader comes about then, and a network with round
   trips of over a second loses agreed time or elects nobody.
 - A run ends when every line has been played, every request is answered and no timer is counting
-  down, even if a table is left paused. It gives up after 5 minutes without progress, counted from
-  the end of the scenario's last outage that has an end.
+  down, even if a table is left paused. Servers that are behind then get up to 10s to catch up. It
+  gives up after 5 minutes without progress, counted from the end of the scenario's last outage that
+  has an end.

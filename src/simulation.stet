@@ -15,6 +15,9 @@ import ./terminal { Terminal }
 // The simulation gives up when the kitchen has been stuck this long, with nothing left to wait for.
 const patience = 5m
 
+// Once the work is done, followers get this long to catch up. Without a leader they never would.
+const time_to_catch_up = 10s
+
 type Packet = peer(Message) | request(to: ServerId, Frozen<Request>)
 
 type World {
@@ -49,7 +52,8 @@ pub fn run(scenario: Scenario, seed: u64, chaos_interval: Interval? = none) -> H
     world.play(cue)
   }
 
-  while not world.is_settled() and world.now < world.hopeful_until + patience { world.step() }
+  while world.has_work() and world.now < world.hopeful_until + patience { world.step() }
+  if not world.has_work() { world.wait_for_followers() }
 
   History {
     is_stalled: world.has_work(),
@@ -62,11 +66,14 @@ pub fn run(scenario: Scenario, seed: u64, chaos_interval: Interval? = none) -> H
 
 fn World.has_work(self) -> Bool { @terminal.is_waiting() or @is_cooking }
 
-// Followers are waited for, so that their last prompts are compared too.
-fn World.is_settled(self) -> Bool {
-  not @has_work() and every id, machine in @machines {
-    not machine.is_reachable() or @screen.has_heard_all_from(id)
-  }
+// This is so that their last prompts are compared too.
+fn World.wait_for_followers(edit self) {
+  deadline = @now + time_to_catch_up
+  while not @has_heard_from_all() and @next_wake <= deadline { @step() }
+}
+
+fn World.has_heard_from_all(self) -> Bool {
+  every id, machine in @machines { not machine.is_reachable() or @screen.has_heard_all_from(id) }
 }
 
 fn World.note(edit self, incident: Incident) {
