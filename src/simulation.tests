@@ -316,3 +316,7 @@ test "a run ends within 10s of its work and its last line, whatever state the se
   expect was_shown(history, "serve salad") and not history.is_stalled
   expect 20s <= history.ended_at <= 30s
 }
+
+test "a skew that no clock could show is refused" {
+  expect play("servers 1\nat 0s skew s1 +20000y\nat 3s order 7 salad") fails parser.BadLine { .. }
+}
