@@ -320,3 +320,16 @@ test "a run ends within 10s of its work and its last line, whatever state the se
 test "a skew that no clock could show is refused" {
   expect play("servers 1\nat 0s skew s1 +20000y\nat 3s order 7 salad") fails parser.BadLine { .. }
 }
+
+type Centuries = Int where -300 <= it <= 300
+type Skews = List<Centuries> where it.size <= 4
+
+test "no skews that are accepted keep a clock from running" (skews: Skews) {
+  lines = skews.map(centuries => "at 0s skew s1 {centuries * 100}y\n").join("")
+  history = play("servers 1\n{lines}at 3s order 7 salad") catch parser.BadLine(_) {
+    expect skews.sum(centuries => centuries.abs()) > 100
+    return
+  }
+
+  expect agreed_timeline(history).last() == "4s serve salad"
+}
