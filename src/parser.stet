@@ -7,8 +7,16 @@ import ./scenario {
 
 pub data BadLine { number: Int, message: Text }
 
+// A Moment stops at about 18,000 years from 1970, and so would a clock that was set that far.
+const most_skew = 10_000 * 365 * 24h
+
 type Mistake { message: Text }
-type Parser { scenario: Scenario = Scenario {}, recipes: Map<Text, List<Step>> = Map() }
+
+type Parser {
+  scenario: Scenario = Scenario {},
+  recipes: Map<Text, List<Step>> = Map(),
+  total_skew: Duration = 0s,
+}
 
 pub fn parse(text: Str) -> Scenario {
   var parser = Parser {}
@@ -26,10 +34,7 @@ pub fn parse(text: Str) -> Scenario {
 fn Parser.read_line(edit self, words: [Str]) {
   match words {
     [] => {}
-    ["at", at, _, ..] => {
-      cue = Cue { at: duration(at), happening: @happening(words[2..]) }
-      @scenario.cues.push(cue)
-    }
+    ["at", at, _, ..] => @add_cue(Cue { at: duration(at), happening: @happening(words[2..]) })
     ["at", ..] => fail expected("at TIME, and then what happens")
     _ if not @scenario.cues.is_empty() => fail expected("an `at` line, since those come last")
     ["step", dish, name, length] => @add_step(dish, name, length, [])
@@ -41,6 +46,12 @@ fn Parser.read_line(edit self, words: [Str]) {
     ["duplicates", share] => @scenario.network.duplicates = probability(share)
     else => fail expected("servers N, delay MIN MAX, loss N%, duplicates N%, step or at")
   }
+}
+
+fn Parser.add_cue(edit self, take cue: Cue) {
+  if cue.happening is :fault(_, :skew(offset)) { @total_skew += offset.abs() }
+  if @total_skew > most_skew { fail expected("skews of at most 10,000 years in all") }
+  @scenario.cues.push(cue)
 }
 
 fn Parser.set_delay(edit self, shortest_delay: Duration, longest_delay: Duration) {

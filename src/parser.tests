@@ -56,6 +56,8 @@ test "a mistake is reported with its line" {
   expect complaint("at 0s crash s3\nservers 2") == "2: expected an `at` line, since those come last"
   expect complaint("at 0s drift s1 101%")
     == "1: expected a rate from -100% to +100%, but found `101%`"
+  expect complaint("at 0s skew s1 6000y\nat 0s skew s2 -6000y")
+    == "2: expected skews of at most 10,000 years in all"
   expect complaint("servers 0") == "1: expected a number of servers, 1 or more, but found `0`"
   expect complaint("delay 2s 1s") == "1: expected the shorter delay first"
   expect complaint("loss nan%") == "1: expected a share from 0% to 100%, but found `nan%`"
