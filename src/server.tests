@@ -89,3 +89,18 @@ test "a restart rebuilds the same timeline from the checkpoint and the log" {
   rack.run(3s, [0])
   expect rack.servers[0].kitchen().board.timeline == timeline
 }
+
+test "checkpoints don't copy more as the history grows" {
+  var rack = Rack.new(1), copied = 0
+  rack.run(2s, [0])
+  egg = Recipe { name: "egg", steps: [Step { name: "boil", length: 1s }] }
+  for number in 0..1200 {
+    saved_at = rack.servers[0].checkpoint.applied
+    rack.servers[0].submit(Frozen.of(Request { number, table_name: "7", action: :order([egg]) }))
+    rack.run(2s, [0])
+    checkpoint = rack.servers[0].checkpoint
+    if checkpoint.applied != saved_at { copied += checkpoint.kitchen.board.timeline.size }
+  }
+
+  expect 0 < copied <= rack.servers[0].replica.applied
+}
