@@ -11,8 +11,8 @@ import ./timers { extends }
 // could pile up minutes of ticks, and a step would start and expire as they were committed at once.
 const longest_backlog = 10
 
-// The kitchen is saved after this many entries, so that a restart needn't replay the whole day.
-const checkpoint_interval = 600
+// The kitchen is saved after this many entries or more, so that a restart needn't replay them all.
+const shortest_checkpoint_interval = 600
 
 pub type Message = raft.Message<Command>
 pub type Entry = raft.Entry<Command>
@@ -189,5 +189,7 @@ fn apply_committed(node: Node<Command>, edit replica: Replica, edit checkpoint: 
     replica.applied += 1
   }
 
-  if replica.applied - checkpoint.applied >= checkpoint_interval { checkpoint = copy replica }
+  // A checkpoint copies every prompt so far, so they come less often as the timeline grows.
+  interval = max(shortest_checkpoint_interval, replica.kitchen.board.timeline.size)
+  if replica.applied - checkpoint.applied >= interval { checkpoint = copy replica }
 }
