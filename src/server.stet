@@ -85,6 +85,24 @@ pub type Server {
     }
   }
 
+  // A leader never adds an eleventh uncommitted entry, which limits how early a step can end.
+  claim every method {
+    if (old @node).is_leader()
+        and @node.is_leader()
+        and @node.saved.log.size > old @node.saved.log.size {
+      @node.saved.log.size - old @node.committed <= 10
+    }
+  }
+
+  // It makes up no request.
+  claim every method except [submit] {
+    if @node.is_leader() {
+      every i in (old @node.saved.log.size)..@node.saved.log.size {
+        @node.saved.log[i].command is not some(:request(_))
+      }
+    }
+  }
+
   // A leader has logged no more time than it measured, in the laps that ended after its election.
   claim if @node.is_leader() {
     0 <= @tenure.inherited <= @node.saved.log.size
@@ -111,6 +129,8 @@ pub fn Server.boot(
   clock: Moment,
   seed: u64,
 ) -> Server {
+  claim result.stopwatch.last_reading == clock
+
   Disk { saved, checkpoint } = take disk
   Server {
     node: Node.new(id, cluster_size, saved, seed, committed: checkpoint.applied),
@@ -169,6 +189,12 @@ pub fn Server.receive(edit self, message: Message) {
 
 // A request is dropped unless this server can log it, so its sender has to repeat it.
 pub fn Server.submit(edit self, take request: Frozen<Request>) {
+  spec entry = Entry { term: old @node.saved.term, command: :request(old request) }
+  claim identical(
+    @node.saved.log,
+    if (old self).can_append() { old @node.saved.log + [entry] } else { old @node.saved.log },
+  )
+
   if @can_append() { @node.propose(:request(request)) }
   apply_committed(@node, edit @replica, edit @checkpoint)
 }

@@ -97,6 +97,12 @@ pub type Board {
 }
   claim every method { @now >= old @now and extends(@timeline, old @timeline) }
   claim is_in_order(@timeline, @now)
+
+  // A prompt bears the agreed time at which it was given.
+  claim every method {
+    every i in (old @timeline.size)..@timeline.size { @timeline[i].at == @now }
+  }
+
   claim tells_each_expiry_once(@timeline, @timers)
   claim tells_each_cancellation_once(@timeline, @timers)
   claim tells_each_start_once(@timeline, @timers)
