@@ -1,3 +1,4 @@
+import ./prompts { Prompt }
 import ./requests { Action, Control, Recipe, Step }
 
 const steak = Recipe {
@@ -314,4 +315,72 @@ test "whatever the staff ask, each step cooks for its length or is dropped" (
   }
 
   expect endings.all(count => count == 1)
+}
+
+// The model's time from now to the end of a timer's dish, by way of that timer.
+fn time_needed(all: [Timer], id: Size) -> Duration {
+  var following = 0s
+  for later, timer in all {
+    if timer.needs.has(id) { following = max(following, time_needed(all, later)) }
+  }
+
+  all[id].left + following
+}
+
+// Call this after each entry, with the timers as they were before it.
+fn Kitchen.check_pace(self, before: [Timer]) {
+  all = @board.timers
+  var unfinished = List<(Size, Duration)>()
+  for id, timer in all {
+    if not timer.is_over() { unfinished.push((id, time_needed(all, id))) }
+  }
+
+  longest = unfinished.map(((_, needed)) => needed).max() else 0s
+  is_waiting = unfinished.any(((id, needed)) => all[id].is_paused and needed == longest)
+  for (id, needed) in unfinished {
+    if before.get(id) is some(was) and not was.is_unstarted() { continue }
+    expect (all[id].phase is :running) == (needed == longest and not is_waiting)
+  }
+}
+
+type Moves = List<Move> where it.size <= 20
+
+test "after any pauses and late orders, a step starts just when it would get ahead of no other" (
+  order: OrderSketch,
+  moves: Moves,
+) {
+  var kitchen = Kitchen.new()
+  kitchen.ask(:order(recipes_of(order)))
+  for move in moves {
+    entries = if move is :wait(seconds) { seconds } else { 1 }
+    for _ in 0..entries {
+      before = copy kitchen.board.timers
+      match move {
+        :wait(_) => kitchen.wait(1)
+        :control(control, dish) => kitchen.ask(:control(control, dish.map(d => "dish{d}")))
+        :order => kitchen.ask(:order([steak, salad]))
+      }
+
+      kitchen.check_pace(before)
+    }
+  }
+}
+
+test "pausing a whole table delays all that's left of it by just that long" (
+  order: OrderSketch,
+  paused_at: Seconds,
+  length: Seconds,
+) {
+  var calm = Kitchen.new()
+  calm.ask(:order(recipes_of(order)))
+  calm.wait(paused_at)
+  var paused = copy calm
+  paused.ask(:control(:pause, none))
+  paused.wait(length)
+  paused.ask(:control(:resume, none))
+  (calm_from, paused_from) = (calm.board.timeline.size, paused.board.timeline.size)
+  calm.wait(60)
+  paused.wait(60)
+  expect paused.board.timeline[paused_from..]
+    == calm.board.timeline[calm_from..].map(told => Prompt { ..told, at: told.at + length * 1s })
 }
