@@ -333,3 +333,17 @@ test "no skews that are accepted keep a clock from running" (skews: Skews) {
 
   expect agreed_timeline(history).last() == "4s serve salad"
 }
+
+// Returns how long the cooks had a step on the heat, if it was never paused.
+fn true_length(history: History, id: Int) -> Duration {
+  times = shown(history).filter_map(((at, prompt)) => {
+    if prompt.news is :timer(timer, :started | :expired, _) and timer == id { at } else { none }
+  })
+
+  times[1] - times[0]
+}
+
+test "on a slow network, one table's requests don't make another's timer late" {
+  requests = "at 21s cancel 8\nat 22s cancel 8\nat 23s cancel 8\nat 24s cancel 8"
+  expect true_length(play("delay 400ms 400ms\nat 20s order 7 steak\n{requests}"), 0) <= 8s
+}
