@@ -347,3 +347,18 @@ test "on a slow network, one table's requests don't make another's timer late" {
   requests = "at 21s cancel 8\nat 22s cancel 8\nat 23s cancel 8\nat 24s cancel 8"
   expect true_length(play("delay 400ms 400ms\nat 20s order 7 steak\n{requests}"), 0) <= 8s
 }
+
+type Delay = Int where 0 <= it <= 400
+type Percent = Int where 0 <= it <= 100
+
+test "with a steady leader and round trips of up to 0.8s, requests cost no agreed time" (
+  delay: Delay,
+  duplicates: Percent,
+  request_times: List<Tenths>,
+  seed: u64,
+) {
+  var text = "delay {delay}ms {delay}ms\nduplicates {duplicates}%\nstep stew simmer 30s\n"
+  text.add("at 1m order 7 stew\n")
+  for tenths in request_times { text.add("at {600 + tenths}00ms cancel 8\n") }
+  expect true_length(play(text, seed), 0) <= 30s
+}
