@@ -46,7 +46,7 @@
 - A crash keeps a server's log, term, vote and last checkpoint. Disks never fail.
 - A fault that's meant for the leader does nothing if there's none, and the timeline says so.
 - Elections time out after 1s to 2s, so the first leader comes about then, and a network with round
-  trips of over a second loses agreed time or elects nobody.
+  trips of over 0.8s may lose agreed time, or elect nobody.
 - A run ends when every line has been played, every request is answered and no timer is counting
   down, even if a table is left paused. Servers that are behind then get up to 10s to catch up. It
   gives up after 5 minutes without progress, counted from the end of the scenario's last outage that

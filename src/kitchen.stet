@@ -14,7 +14,7 @@ pub type Command = elapse(Elapsed) | request(Frozen<Request>)
 pub type Kitchen {
   pub readonly board: Board = Board.new(),
   open_tickets: Map<Text, Ticket> = Map(),
-  next_request: Size = 0,
+  pub readonly next_request: Size = 0,
 }
   claim every name, open in @open_tickets { open.table_name == name and open.is_on(@board.timers) }
 
@@ -90,7 +90,7 @@ pub fn Kitchen.apply(edit self, command: Command) uses nothing {
   match command {
     :elapse(elapsed) => @advance(elapsed)
     :request(request) => {
-      // A request that's sent again can be in the log twice.
+      // Nothing here relies on a leader to leave out a request's repeats.
       if request.number != @next_request { return }
       @carry_out(request) catch refusal { @board.announce(:refused(request, refusal)) }
       @next_request += 1

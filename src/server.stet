@@ -189,14 +189,22 @@ pub fn Server.receive(edit self, message: Message) {
 
 // A request is dropped unless this server can log it, so its sender has to repeat it.
 pub fn Server.submit(edit self, take request: Frozen<Request>) {
+  spec is_logged = (old self).can_append() and not (old self).has_request((old request).number)
   spec entry = Entry { term: old @node.saved.term, command: :request(old request) }
   claim identical(
     @node.saved.log,
-    if (old self).can_append() { old @node.saved.log + [entry] } else { old @node.saved.log },
+    if is_logged { old @node.saved.log + [entry] } else { old @node.saved.log },
   )
 
-  if @can_append() { @node.propose(:request(request)) }
+  if @can_append() and not @has_request(request.number) { @node.propose(:request(request)) }
   apply_committed(@node, edit @replica, edit @checkpoint)
+}
+
+// Logging a repeat would do no harm to the kitchen, but would take a tick's place in the backlog.
+fn Server.has_request(self, number: Size) -> Bool {
+  number < @replica.kitchen.next_request or @node.saved.log[@node.committed..].any(entry => {
+    entry.command is some(:request(logged)) and logged.number == number
+  })
 }
 
 fn Server.can_append(self) -> Bool {
