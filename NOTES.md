@@ -12,6 +12,12 @@
   stands for election or resends by itself. So if it alone has the latest entries when the leader is
   lost, nobody leads until another server returns. Standing when it's asked would mend that, at the
   cost of more split votes.
+- **Should a leader's drift be checked against the other servers' clocks?** Here it isn't, so a
+  leader whose clock runs at twice the true rate takes food off at half time, and one at a quarter
+  of it stays leader while timers crawl. Logging the time that a majority has measured would mend
+  both, but followers would have to report theirs.
+- **Should a scenario's size have a limit?** Here it has none, so `at 100y` or a billion servers
+  runs until memory is gone. A limit would refuse those at once, but the spec gives no number.
 
 ## Rules that must always hold
 1. Agreed time never runs backward.
@@ -20,12 +26,12 @@
    happens.
 4. Every server tells the kitchen the same things in the same order.
 5. No step starts before the steps it depends on have finished.
-6. A wrong clock never takes food off early: setting a server's clock, or electing a leader whose
-   clock is hours out, doesn't move agreed time by that much.
+6. A wrong time of day never takes food off early: setting a server's clock, or electing a leader
+   whose clock is hours out, doesn't move agreed time by that much.
 7. A table's dishes finish together, unless someone pauses one or orders it too late.
 
 ## Other rules
-- Drift can't be detected, so a leader whose clock runs 2% fast ends timers 2% early. Likewise, a
+- Drift isn't detected, so a leader whose clock runs 2% fast ends timers 2% early. Likewise, a
   clock that's set forward by 80ms or less looks like time passing.
 - Apart from that, a step can end up to 1.1s early for each time that it's started or resumed. That
   takes a slow commit, since a leader may have ten entries uncommitted. Usually it's under 0.2s.
@@ -47,6 +53,7 @@
 - A fault that's meant for the leader does nothing if there's none, and the timeline says so.
 - Elections time out after 1s to 2s, so the first leader comes about then, and a network with round
   trips of over 0.8s may lose agreed time, or elect nobody.
+- Of an even number of prompts, the summary's median is the later of the middle two.
 - A run ends when every line has been played, every request is answered and no timer is counting
   down, even if a table is left paused. Servers that are behind then get up to 10s to catch up. It
   gives up after 5 minutes without progress, counted from the end of the scenario's last outage that

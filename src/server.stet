@@ -167,7 +167,7 @@ pub fn Server.wake(edit self, clock: Moment) {
 
   lap = @stopwatch.lap(clock)
 
-  // A new leader counts from its election. It can't know how long there was no leader.
+  // A new leader counts from the lap of its election. It can't know how long there was no leader.
   @unlogged = if @can_append() { @unlogged + lap } else { 0s }
   @node.pass_time(lap)
   if @unlogged >= tick {
