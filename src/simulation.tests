@@ -362,3 +362,17 @@ test "with a steady leader and round trips of up to 0.8s, requests cost no agree
   for tenths in request_times { text.add("at {600 + tenths}00ms cancel 8\n") }
   expect true_length(play(text, seed), 0) <= 30s
 }
+
+const egg = "step egg boil 60s"
+
+// How long after its order the egg was served.
+fn wait_for_egg(history: History) -> Duration? {
+  (served, _) = try shown(history).first_where(((_, prompt)) => prompt.wording() == "serve egg")
+  served - history.requests_made_at[0]
+}
+
+test "the egg is served though only a server with a stopped clock has the latest entries" {
+  faults = "at 0s drift s2 -100%\nat 19s isolate s3 for 2s\nat 20s crash s1"
+  history = play("{egg}\nat 5s order 1 egg\n{faults}", u64(each(0..40)))
+  expect wait_for_egg(history) is some(wait) and 59s <= wait <= 75s
+}
