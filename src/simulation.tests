@@ -376,3 +376,74 @@ test "the egg is served though only a server with a stopped clock has the latest
   history = play("{egg}\nat 5s order 1 egg\n{faults}", u64(each(0..40)))
   expect wait_for_egg(history) is some(wait) and 59s <= wait <= 75s
 }
+
+type ClockRate = stopped | drifting(scenario.Drift)
+
+fn ClockRate.fault(self) -> Fault {
+  match self {
+    :stopped => :drift(-1_000_000)
+    :drifting(drift) => :drift(drift)
+  }
+}
+
+// A server that outlasts the leader, having missed this many of the leader's last ticks.
+data Survivor { clock: ClockRate, missed: MissedTicks }
+type MissedTicks = Int where 0 <= it <= 3
+type Survivors = List<Survivor> where 1 <= it.size <= 4
+type Weather = usual | even_delays | lossy
+
+fn Weather.conditions(self) -> scenario.Conditions {
+  match self {
+    :usual => scenario.Conditions {}
+    :even_delays => scenario.Conditions { shortest_delay: 10ms }  // Nothing here breaks a tie.
+    :lossy => scenario.Conditions { loss: 0.05, duplicates: 0.2 }
+  }
+}
+
+fn World.drawn(servers: scenario.ClusterSize, weather: Weather, seed: u64) -> World {
+  var rng = random.new(seed)
+  World {
+    machines: List.filled_by(servers, id => Machine.new(id, servers, rng.next())),
+    network: Network.new<Packet>(weather.conditions(), rng.next()),
+    chaos: none,
+    screen: Screen.new(servers),
+  }
+}
+
+// Returns the leader and then its followers, once they've settled down.
+fn World.settled_servers(edit self) -> List<ServerId> {
+  while @agreed_time < 1s { @step() }
+  leader = @leader() else panic("agreed time needs a leader")
+  List.filled_by(@machines.size, i => (leader + i) % @machines.size)
+}
+
+fn World.time_goes_on_within(edit self, limit: Duration) -> Bool {
+  deadline = @now + limit
+  goal = @agreed_time + 1s
+  while @agreed_time < goal and @now < deadline { @step() }
+  @agreed_time >= goal
+}
+
+test "one good clock in a majority keeps time going, whoever has the latest entries" (
+  others: Survivors,
+  missed_by_good_clock: MissedTicks,
+  weather: Weather,
+  seed: u64,
+) {
+  // They're a bare majority, so a leader needs every one of them.
+  survivors = others + [Survivor { clock: :drifting(0), missed: missed_by_good_clock }]
+  var world = World.drawn(2 * survivors.size - 1, weather, seed)
+  ids = world.settled_servers()
+  for i, survivor in survivors { world.strike(:server(ids[i + 1]), survivor.clock.fault()) }
+  for ticks_left in reverse 1..=3 {
+    for i, survivor in survivors {
+      if survivor.missed == ticks_left { world.strike(:server(ids[i + 1]), :isolate(1s)) }
+    }
+
+    world.wait(100ms)
+  }
+
+  for id in [ids[0]] + ids[survivors.size + 1..] { world.strike(:server(id), :crash(none)) }
+  world.wait(1s)
+  for _ in 0..3 { expect world.time_goes_on_within(1m) }
+}
