@@ -8,10 +8,6 @@
   prompt is measured from its own cause, so one failover isn't charged to every later prompt.
 - **What do pauses and cancellations act on?** Here it's a dish or a whole table. A single step
   can't be canceled, since the steps that depend on it could then never start.
-- **Must the kitchen outlast any stopped clock?** Here a server with one still votes, but never
-  stands for election or resends by itself. So if it alone has the latest entries when the leader is
-  lost, nobody leads until another server returns. Standing when it's asked would mend that, at the
-  cost of more split votes.
 - **Should a leader's drift be checked against the other servers' clocks?** Here it isn't, so a
   leader whose clock runs at twice the true rate takes food off at half time, and one at a quarter
   of it stays leader while timers crawl. Logging the time that a majority has measured would mend
@@ -29,6 +25,8 @@
 6. A wrong time of day never takes food off early: setting a server's clock, or electing a leader
    whose clock is hours out, doesn't move agreed time by that much.
 7. A table's dishes finish together, unless someone pauses one or orders it too late.
+8. While a majority of the servers are up and in touch, and one of them has a good clock, the
+   kitchen gets a leader and its timers go on.
 
 ## Other rules
 - Drift isn't detected, so a leader whose clock runs 2% fast ends timers 2% early. Likewise, a
@@ -53,6 +51,8 @@
 - A fault that's meant for the leader does nothing if there's none, and the timeline says so.
 - Elections time out after 1s to 2s, so the first leader comes about then, and a network with round
   trips of over 0.8s may lose agreed time, or elect nobody.
+- A server whose clock has stopped stands for election when one that's behind it nudges it, so that
+  failover can take two elections and about 10s.
 - Of an even number of prompts, the summary's median is the later of the middle two.
 - A run ends when every line has been played, every request is answered and no timer is counting
   down, even if a table is left paused. Servers that are behind then get up to 10s to catch up. It

@@ -23,9 +23,15 @@ pub data Saved<C> { term: Term = 0, voted_for: ServerId? = none, log: List<Entry
 // Identifies the first `size` entries of a log, by the term of the last of them.
 pub data Prefix { last_term: Term, size: Size }
 
+fn Prefix.is_ahead_of(self, other: Prefix) -> Bool {
+  (@last_term, @size) > (other.last_term, other.size)
+}
+
 pub type Body<C> =
   | ask_for_pre_vote(whole_log: Prefix)
   | pre_vote
+  | ahead(whole_log: Prefix)  // This refuses a pre-vote, as the sender's log is ahead.
+  | nudge                     // This tells the receiver to act as if its countdown had run out.
   | ask_for_vote(whole_log: Prefix)
   | vote
   | append(after: Prefix, entries: List<Entry<C>>, committed: Size)
@@ -39,11 +45,14 @@ pub data Message<C> { from: ServerId, to: ServerId, term: Term, body: Body<C> }
 // on.
 data Progress { matched: Size, next: Size }
 
+// Of the servers that have told a hopeful that they're ahead of it, the one that's furthest ahead.
+data Favorite { id: ServerId, whole_log: Prefix }
+
 // A hopeful asks whether it could win before it begins a term. Otherwise a server that had been cut
 // off would depose a good leader on its return, and agreed time would stop for an election.
 type Role =
   | follower
-  | hopeful(backers: Set<ServerId>)
+  | hopeful(backers: Set<ServerId>, favorite: Favorite?)
   | candidate(voters: Set<ServerId>)
   | leader(followers: List<Progress>)
 
@@ -92,7 +101,7 @@ spec fn keeps_its_word<C>(was: Saved<C>, now: Saved<C>) -> Bool {
 // The node as the protocol sees it.
 pub spec fn Node.state(self) -> State<C> {
   role: protocol.Role = match @role {
-    :follower | :hopeful(_) => :follower
+    :follower | :hopeful(_, _) => :follower
     :candidate(voters) => :candidate(voters)
     :leader(followers) => :leader(followers.map(follower => Int(follower.matched)))
   }
@@ -191,6 +200,8 @@ pub fn Node.receive(edit self, message: Message<C>) {
   match message.body {
     :ask_for_pre_vote(whole_log) => @consider_hopeful(message.from, whole_log)
     :pre_vote => @count_pre_vote(message.from)
+    :ahead(whole_log) => @consider_favorite(message.from, whole_log)
+    :nudge => if @loyalty <= 0s { @countdown = 0s }
     :ask_for_vote(whole_log) => @consider_candidate(message.from, whole_log)
     :vote => @count_vote(message.from)
     :append(after, entries, committed) => @follow(message.from, after, entries, committed)
@@ -229,16 +240,17 @@ fn Node.enter_term(edit self, term: Term) {
 }
 
 // A server whose log is behind this one might lack a committed entry, and so mustn't lead.
-fn Node.is_ahead_of(self, theirs: Prefix) -> Bool {
-  ours = @prefix(@saved.log.size)
-  (ours.last_term, ours.size) > (theirs.last_term, theirs.size)
-}
+fn Node.is_ahead_of(self, theirs: Prefix) -> Bool { @prefix(@saved.log.size).is_ahead_of(theirs) }
 
 fn Node.seek_backing(edit self) {
   proved require not @is_leader()
   claim obeys(old self, self)
 
-  @role = :hopeful(Set())
+  // A whole timeout has brought no word from its favorite, whose clock may have stopped. It nudges
+  // only that one, since servers that stood all at once could split the vote every time.
+  if @role is :hopeful(_, some(favorite)) { @send(favorite.id, :nudge) }
+
+  @role = :hopeful(Set(), none)
   @countdown = election_timeout(edit @rng)
   for peer in 0..@cluster_size {
     invariant obeys(old self, self)
@@ -255,13 +267,25 @@ fn Node.consider_hopeful(edit self, hopeful: ServerId, theirs: Prefix) {
   // A refusal uses up its loyalty, which a slow clock could otherwise keep for ever. A leader
   // that's working soon renews it.
   is_loyal = replace(edit @loyalty, 0s) > 0s
-  if not is_loyal and not @is_ahead_of(theirs) { @send(hopeful, :pre_vote) }
+  if @is_ahead_of(theirs) {
+    @send(hopeful, :ahead(@prefix(@saved.log.size)))
+  } else if not is_loyal {
+    @send(hopeful, :pre_vote)
+  }
+}
+
+fn Node.consider_favorite(edit self, id: ServerId, whole_log: Prefix) {
+  claim obeys(old self, self)
+
+  :hopeful(_, favorite) = edit @role else return
+  if favorite is some(best) and not whole_log.is_ahead_of(best.whole_log) { return }
+  favorite = Favorite { id, whole_log }
 }
 
 fn Node.count_pre_vote(edit self, backer: ServerId) {
   claim obeys(old self, self)
 
-  :hopeful(backers) = edit @role else return
+  :hopeful(backers, _) = edit @role else return
   backers.add(backer)
   pre_votes = backers.size
   if @is_majority(pre_votes) { @stand_for_election() }

@@ -123,6 +123,37 @@ test "a follower that was cut off doesn't depose the leader when it returns" {
   expect cluster.nodes[2].is_leader()
 }
 
+test "a hopeful that's behind nudges only the server that's furthest ahead" {
+  var cluster = Cluster.new(5)
+  cluster.elect(0, [0, 1, 2, 3, 4])
+  cluster.propose(0)
+  cluster.settle([0, 2, 3])
+  cluster.propose(0)
+  cluster.settle([0, 3])
+  for _ in 0..2 {
+    cluster.time_out(1)
+    cluster.settle([1, 2, 3])
+  }
+
+  // No time passes for the other two.
+  for id in 2..=3 {
+    cluster.nodes[id].pass_time(0s)
+    cluster.check(id)
+  }
+
+  expect cluster.in_flight.all(message => message.from == 3)
+  cluster.settle([1, 2, 3])
+  expect cluster.nodes[3].is_leader()
+}
+
+test "a nudge does nothing to a server that has just heard from a leader" {
+  var cluster = Cluster.new(3)
+  cluster.elect(0, [0, 1, 2])
+  cluster.deliver(Message { from: 2, to: 1, term: 1, body: :nudge })
+  cluster.nodes[1].pass_time(0s)
+  expect cluster.nodes[1].take_outbox().is_empty()
+}
+
 test "a command is committed only once a majority has it" {
   var cluster = Cluster.new(3)
   cluster.elect(0, [0, 1, 2])

@@ -182,7 +182,7 @@ pub spec fn may_send<C>(state: State<C>, body: Body<C>, to: ServerId, heard: Mes
       and has_run(state.log, after, entries)
       and committed <= state.committed
     :appended(matched) => has_caught_up(state, matched, heard)
-    :ask_for_pre_vote(_) | :pre_vote | :mismatched(_) | :outdated => true
+    :ask_for_pre_vote(_) | :pre_vote | :ahead(_) | :nudge | :mismatched(_) | :outdated => true
   }
 }
 

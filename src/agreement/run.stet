@@ -110,7 +110,7 @@ pub spec fn Run.is_truthful<C>(self, message: Message<C>) -> Bool {
       and has_run(@log(message.term), after, entries)
       and @is_final(@log(message.term), committed, message.term)
     :appended(matched) => @has_acknowledged(message.from, message.term, matched)
-    :ask_for_pre_vote(_) | :pre_vote | :mismatched(_) | :outdated => true
+    :ask_for_pre_vote(_) | :pre_vote | :ahead(_) | :nudge | :mismatched(_) | :outdated => true
   }
 }
 
