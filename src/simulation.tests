@@ -447,3 +447,9 @@ test "one good clock in a majority keeps time going, whoever has the latest entr
   world.wait(1s)
   for _ in 0..3 { expect world.time_goes_on_within(1m) }
 }
+
+test "an egg boils for about a minute, however the leader's clock runs" {
+  drift = each("+100%", "-90%", "-100%")
+  history = play("{egg}\nat 4s drift leader {drift}\nat 5s order 1 egg", u64(each(0..20)))
+  expect (true_length(history, 0) - 60s).abs() <= 5600ms
+}
