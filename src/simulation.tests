@@ -453,3 +453,83 @@ test "an egg boils for about a minute, however the leader's clock runs" {
   history = play("{egg}\nat 4s drift leader {drift}\nat 5s order 1 egg", u64(each(0..20)))
   expect (true_length(history, 0) - 60s).abs() <= 5600ms
 }
+
+fn World.lag(self) -> Duration { @now - @agreed_time }
+
+type Seat = Int where 0 <= it <= 8
+type Seconds = Int where 0 <= it <= 30
+type ThreeOrMore = Int where 3 <= it <= 9
+
+// The leader's clock is set to a new rate, or else a given server's is. That lasts `held` or more.
+data RateChange { seat: Seat?, clock: ClockRate, held: Seconds }
+type RateChanges = List<RateChange> where 1 <= it.size <= 5
+
+test "agreed time keeps the pace of a majority's good clocks, however the others run" (
+  servers: ThreeOrMore,
+  changes: RateChanges,
+  seed: u64,
+) {
+  var world = World.drawn(servers, :usual, seed), bad_clocks = List<ServerId>(), lines = 0
+  _ = world.settled_servers()
+  start = world.now
+  var least_lag = world.lag(), most_lag = world.lag()
+  for i, change in changes {
+    id = change.seat.map(seat => seat % servers) else world.leader() else 0
+    bad_clocks.retain(other => other != id)
+    bad_clocks.push(id)
+
+    // The clock that has been bad the longest is mended, if the good ones would lose their
+    // majority.
+    if 2 * bad_clocks.size >= servers {
+      world.strike(:server(bad_clocks.remove(0)), :drift(0))
+      lines += 1
+    }
+
+    world.strike(:server(id), change.clock.fault())
+    lines += 1
+
+    // A step could begin and end at any two of these moments.
+    end = world.now + change.held * 1s + (if i == changes.size - 1 { 1m } else { 0s })
+    while world.now < end {
+      world.step()
+      least_lag = min(least_lag, world.lag())
+      most_lag = max(most_lag, world.lag())
+      expect most_lag - least_lag <= (world.now - start) / 100 + lines * 5s
+    }
+  }
+}
+
+test "a drift of a few percent doesn't add up over a long step" {
+  drift = each("+2%", "-2%")
+  history = play("step stew simmer 20m\nat 4s drift leader {drift}\nat 5s order 1 stew")
+  expect (true_length(history, 0) - 20m).abs() <= 17s
+}
+
+test "on a bad network too, agreed time keeps the majority's pace" (clock: ClockRate, seed: u64) {
+  var world = World.drawn(3, :lossy, seed)
+  world.strike(:server(world.settled_servers()[0]), clock.fault())
+  lag = world.lag()
+  world.wait(3m)
+  expect (world.lag() - lag).abs() <= 7s
+}
+
+type BadClocks = List<ClockRate> where 1 <= it.size <= 4
+
+test "a minority's bad clocks cost a good leader nothing, even if they're most of its followers" (
+  clocks: BadClocks,
+  are_others_up: Bool,
+  seed: u64,
+) {
+  var world = World.drawn(2 * clocks.size + 1, :usual, seed)
+  ids = world.settled_servers()
+  for i, clock in clocks { world.strike(:server(ids[i + 1]), clock.fault()) }
+  if not are_others_up {
+    for id in ids[clocks.size + 1..] { world.strike(:server(id), :crash(none)) }
+  }
+
+  lag = world.lag()
+  for _ in 0..30 {
+    world.wait(1s)
+    expect (world.lag() - lag).abs() <= 100ms
+  }
+}
