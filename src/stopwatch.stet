@@ -2,7 +2,7 @@
 
 // A server reads its clock this often, so a much longer lap means that the clock was set.
 pub const reading_interval = 20ms
-const longest_lap = 100ms
+pub const longest_lap = 100ms
 
 pub type Stopwatch { pub readonly last_reading: Moment }
 

@@ -1,0 +1,108 @@
+// Holds a leader to the pace of the majority's clocks. Followers report how much time they've
+// measured, and the leader goes by its own clock until a majority of all the servers say that it's
+// out in the same direction. So good clocks overrule a bad leader, and bad ones can't if they're
+// few.
+import ./raft { ServerId }
+import ./stopwatch { longest_lap }
+
+const report_interval = 200ms
+
+// A follower can seem this far out just because its reports were delayed by different amounts.
+const slack = 500ms
+
+// Any more is forgotten, or a clock that had been bad for an hour would be misjudged for an hour.
+const largest_lead = 2s
+
+// No stopwatch measures more than five times the true time, even if its clock keeps being set. So
+// one that's slower than the leader's by more than this factor is surely bad, and has no say.
+const largest_credible_ratio = 6
+
+// `uptime` is the time that the sender has measured since it started for the `boot`th time.
+pub data ClockReport { from: ServerId, to: ServerId, boot: Size, uptime: Duration }
+
+// `lead` is how much more time a follower has measured than its leader has counted.
+data Witness { latest: ClockReport, heard_at: Duration, lead: Duration = 0s }
+
+pub type Timekeeper {
+  id: ServerId,
+  cluster_size: Size,
+  pub readonly boot: Size,
+  uptime: Duration = 0s,
+  next_report: Duration = 0s,
+  leader: ServerId? = none,
+  witnesses: Map<ServerId, Witness> = Map(),
+}
+
+pub fn Timekeeper.new(id: ServerId, cluster_size: Size, boot: Size) -> Timekeeper {
+  Timekeeper { id, cluster_size, boot }
+}
+
+pub fn Timekeeper.report_to(edit self, leader: ServerId) { @leader = leader }
+
+// Returns the report to send now, if one is due.
+pub fn Timekeeper.take_report(edit self) -> ClockReport? {
+  to = try @leader
+  if @uptime < @next_report { return none }
+  @next_report = @uptime + report_interval
+  ClockReport { from: @id, to, boot: @boot, uptime: @uptime }
+}
+
+pub fn Timekeeper.hear(edit self, report: ClockReport) {
+  // A server speaks only for itself, however many reports it sends.
+  claim every id: ServerId {
+    if id != report.from { @witnesses.get(id) == (old @witnesses).get(id) }
+  }
+
+  var witness = Witness { latest: report, heard_at: @uptime }
+  if @witnesses.get(report.from) is some(was) {
+    if (report.boot, report.uptime) <= (was.latest.boot, was.latest.uptime) { return }
+    theirs = report.uptime - was.latest.uptime
+    ours = @uptime - was.heard_at
+    if report.boot == was.latest.boot and ours <= largest_credible_ratio * theirs {
+      witness.lead = remembered(was.lead + theirs - ours)
+    }
+  }
+
+  @witnesses[report.from] = witness
+}
+
+fn remembered(lead: Duration) -> Duration { lead.clamp(-largest_lead, largest_lead) }
+
+// Returns how much time to count for a lap of this server's own clock.
+pub fn Timekeeper.corrected(self, lap: Duration) -> Duration {
+  // It takes a majority of all the servers, and not just of those that are up, to overrule it.
+  spec ahead = @witnesses.count((_, witness) => witness.lead > 500ms)
+  spec behind = @witnesses.count((_, witness) => witness.lead < -500ms)
+  claim if 0s <= lap <= 100ms {
+    0s <= result <= 100ms
+      and (result <= lap or 2 * ahead > @cluster_size)
+      and (result >= lap or 2 * behind > @cluster_size)
+  }
+
+  half = @cluster_size / 2
+  if @witnesses.count((_, witness) => witness.lead > slack) > half { return longest_lap }
+  if @witnesses.count((_, witness) => witness.lead < -slack) > half { return 0s }
+  lap
+}
+
+// Call this for each lap as leader. It returns how much time to count.
+pub fn Timekeeper.lead_for(edit self, lap: Duration) -> Duration {
+  claim result == (old self).corrected(lap)
+
+  counted = @corrected(lap)
+  @uptime += lap
+  @leader = none
+  if counted != lap {
+    for _, edit witness in @witnesses { witness.lead = remembered(witness.lead + lap - counted) }
+  }
+
+  counted
+}
+
+// Call this for any other lap. A new leader owes nothing for the time before its election.
+pub fn Timekeeper.follow_for(edit self, lap: Duration) {
+  claim @witnesses.is_empty()
+
+  @uptime += lap
+  @witnesses.clear()
+}

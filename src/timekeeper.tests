@@ -1,0 +1,68 @@
+// A leader and its followers, whose reports arrive at once.
+type Room { keepers: List<Timekeeper> }
+
+fn Room.new(size: Size) -> Room {
+  Room { keepers: List.filled_by(size, id => Timekeeper.new(id, size, 0)) }
+}
+
+// Runs each clock at its percentage of the true rate, and returns the time that the first counts.
+fn Room.run(edit self, time: Duration, rates: [Int]) -> Duration {
+  var counted = 0s
+  for _ in 0..time / 20ms {
+    counted += @keepers[0].lead_for(20ms * rates[0] / 100)
+    for id in 1..rates.size {
+      @keepers[id].report_to(0)
+      @keepers[id].follow_for(20ms * rates[id] / 100)
+      if @keepers[id].take_report() is some(report) { @keepers[0].hear(report) }
+    }
+  }
+
+  counted
+}
+
+fn seconds_in_a_minute(size: Size, rates: [Int]) -> Int {
+  var room = Room.new(size)
+  _ = room.run(5s, rates)
+  (room.run(1m, rates) + 500ms).seconds()
+}
+
+test "a majority overrules its leader" {
+  rate = each(0, 10, 98, 102, 200, 500)
+  expect seconds_in_a_minute(3, [rate, 100, 100]) == 60
+  expect seconds_in_a_minute(5, [rate, 100, each(0, 50, 200), 100, 100]) == 60
+}
+
+test "half of the servers can't, nor can a majority that's out in both directions" {
+  expect seconds_in_a_minute(2, [100, 200]) == 60
+  expect seconds_in_a_minute(4, [100, 50, 50]) == 60
+  expect seconds_in_a_minute(3, [100, 50, 200]) == 60
+}
+
+test "clocks that have stopped, or nearly, don't hold back a good leader" {
+  expect seconds_in_a_minute(3, [100, each(0, 1, 15), each(0, 1, 15)]) == 60
+}
+
+test "a clock that has been mended is soon trusted again" {
+  var room = Room.new(3)
+  _ = room.run(10m, [100, 200, 100])
+  expect (room.run(1m, [200, 100, 100]) - 1m).abs() <= 3s
+}
+
+test "a follower's restart isn't taken for a slow clock, and it has its say afterward" {
+  var room = Room.new(3)
+  _ = room.run(300ms, [100, 100, 100])
+  _ = room.run(900ms, [100])
+  for id in 1..3 { room.keepers[id] = Timekeeper.new(id, 3, 1) }
+  expect room.run(10s, [100, 100, 100]) == 10s
+  expect (room.run(1m, [200, 100, 100]) - 1m).abs() <= 1s
+}
+
+test "a report that was repeated or overtaken changes nothing" {
+  var keeper = Timekeeper.new(0, 3, 0)
+  keeper.hear(ClockReport { from: 1, to: 0, boot: 1, uptime: 5s })
+  _ = keeper.lead_for(20ms)
+  before = copy keeper.witnesses
+  (boot, uptime) = each((Size(1), 5s), (Size(1), 4s), (Size(0), 9s))
+  keeper.hear(ClockReport { from: 1, to: 0, boot, uptime })
+  expect keeper.witnesses == before
+}
