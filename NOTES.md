@@ -8,10 +8,6 @@
   prompt is measured from its own cause, so one failover isn't charged to every later prompt.
 - **What do pauses and cancellations act on?** Here it's a dish or a whole table. A single step
   can't be canceled, since the steps that depend on it could then never start.
-- **Should a leader's drift be checked against the other servers' clocks?** Here it isn't, so a
-  leader whose clock runs at twice the true rate takes food off at half time, and one at a quarter
-  of it stays leader while timers crawl. Logging the time that a majority has measured would mend
-  both, but followers would have to report theirs.
 - **Should a scenario's size have a limit?** Here it has none, so `at 100y` or a billion servers
   runs until memory is gone. A limit would refuse those at once, but the spec gives no number.
 
@@ -27,11 +23,15 @@
 7. A table's dishes finish together, unless someone pauses one or orders it too late.
 8. While a majority of the servers are up and in touch, and one of them has a good clock, the
    kitchen gets a leader and its timers go on.
+9. While a majority have good clocks and are in touch, no other clock sets the pace of the cooking.
 
 ## Other rules
-- Drift isn't detected, so a leader whose clock runs 2% fast ends timers 2% early. Likewise, a
-  clock that's set forward by 80ms or less looks like time passing.
-- Apart from that, a step can end up to 1.1s early for each time that it's started or resumed. That
+- A leader with a bad clock is corrected, and usually stays leader. That begins once it's half a
+  second out, and the half second isn't won back. Each change of drift can cost up to about 3s.
+- A majority of bad clocks that are all fast, or all slow, overrule a good leader, since nobody can
+  tell that from a bad leader. A clock at under a sixth of the leader's rate has no say.
+- A clock that's set forward by 80ms or less looks like time passing, and is treated as drift.
+- Apart from drift, a step can end up to 1.1s early for each time that it's started or resumed. That
   takes a slow commit, since a leader may have ten entries uncommitted. Usually it's under 0.2s.
 - A step starts at the last moment that doesn't delay its table. One that could start sooner is
   announced as held, once. Stoves and cooks are unlimited, and tables never wait for each other.

@@ -5,6 +5,7 @@ import ./kitchen { Command, Kitchen }
 import ./raft { Node, Saved, ServerId }
 import ./requests { Request, tick }
 import ./stopwatch { Stopwatch, time_between }
+import ./timekeeper { ClockReport, Timekeeper }
 import ./timers { extends }
 
 // A leader adds nothing while this many entries are uncommitted. Otherwise one that was cut off
@@ -49,7 +50,7 @@ spec fn is_replay_of(replica: Replica, log: [Entry]) -> Bool {
 }
 
 // What survives a crash.
-pub type Disk { saved: Saved<Command>, checkpoint: Replica }
+pub type Disk { saved: Saved<Command>, checkpoint: Replica, boots: Size = 0 }
   claim is_replay_of(@checkpoint, @saved.log)
 
 pub fn Disk.new() -> Disk { Disk { saved: Saved {}, checkpoint: Replica {} } }
@@ -59,13 +60,14 @@ spec fn time_in(entries: [Entry]) -> Int {
   entries.sum(entry => if entry.command is some(:elapse(elapsed)) { elapsed.micros() } else { 0 })
 }
 
-// A leader was elected with `inherited` entries, and has since measured this many microseconds.
-spec data Tenure { inherited: Int = 0, measured: Int = 0 }
+// A leader was elected with `inherited` entries, and has since counted this many microseconds.
+spec data Tenure { inherited: Int = 0, counted: Int = 0 }
 
 pub type Server {
   pub readonly node: Node<Command>,
   stopwatch: Stopwatch,
-  unlogged: Duration = 0s,  // Time that this leader has measured, but that isn't yet a whole tick.
+  timekeeper: Timekeeper,
+  unlogged: Duration = 0s,  // Time that this leader has counted, but that isn't yet a whole tick.
   replica: Replica,
   checkpoint: Replica,
   tenure: ProofOnly<Tenure> = proof_only(Tenure {}),
@@ -103,10 +105,10 @@ pub type Server {
     }
   }
 
-  // A leader has logged no more time than it measured, in the laps that ended after its election.
+  // A leader has logged no more time than it counted, in the laps that ended after its election.
   claim if @node.is_leader() {
     0 <= @tenure.inherited <= @node.saved.log.size
-      and time_in(@node.saved.log[@tenure.inherited..]) + @unlogged.micros() <= @tenure.measured
+      and time_in(@node.saved.log[@tenure.inherited..]) + @unlogged.micros() <= @tenure.counted
   }
 
   claim every method except [wake] {
@@ -131,28 +133,32 @@ pub fn Server.boot(
 ) -> Server {
   claim result.stopwatch.last_reading == clock
 
-  Disk { saved, checkpoint } = take disk
+  Disk { saved, checkpoint, boots } = take disk
   Server {
     node: Node.new(id, cluster_size, saved, seed, committed: checkpoint.applied),
     stopwatch: Stopwatch.new(clock),
+    timekeeper: Timekeeper.new(id, cluster_size, boot: boots),
     replica: checkpoint,
     checkpoint,
   }
 }
 
 pub fn Server.crash(take self) -> Disk {
-  Disk { saved: @node.into_saved(), checkpoint: @checkpoint }
+  Disk { saved: @node.into_saved(), checkpoint: @checkpoint, boots: @timekeeper.boot + 1 }
 }
 
 pub fn Server.kitchen(self) -> read Kitchen { @replica.kitchen }
 pub fn Server.take_outbox(edit self) -> List<Message> { @node.take_outbox() }
+pub fn Server.take_clock_report(edit self) -> ClockReport? { @timekeeper.take_report() }
+pub fn Server.hear(edit self, report: ClockReport) { @timekeeper.hear(report) }
 
 // Call this every `stopwatch.reading_interval`.
 pub fn Server.wake(edit self, clock: Moment) {
-  spec measured = time_between(old @stopwatch.last_reading, clock).micros()
+  spec measured = time_between(old @stopwatch.last_reading, clock)
+  spec counted = (old @timekeeper).corrected(measured).micros()
   spec was = (old self).tenure_if_leading()
   spec tenure = if old @node.is_leader() {
-    Tenure { ..was, measured: was.measured + measured }
+    Tenure { ..was, counted: was.counted + counted }
   } else {
     was
   }
@@ -162,13 +168,14 @@ pub fn Server.wake(edit self, clock: Moment) {
   // A leader with no backlog loses none of it.
   claim if (old self).can_append() {
     time_in(@node.saved.log) + @unlogged.micros()
-      == time_in(old @node.saved.log) + (old @unlogged).micros() + measured
+      == time_in(old @node.saved.log) + (old @unlogged).micros() + counted
   }
 
   lap = @stopwatch.lap(clock)
+  elapsed = @timekeeper.count(lap, is_leader: @node.is_leader())
 
   // A new leader counts from the lap of its election. It can't know how long there was no leader.
-  @unlogged = if @can_append() { @unlogged + lap } else { 0s }
+  @unlogged = if @can_append() { @unlogged + elapsed } else { 0s }
   @node.pass_time(lap)
   if @unlogged >= tick {
     @unlogged -= tick
@@ -184,6 +191,10 @@ pub fn Server.receive(edit self, message: Message) {
 
   @tenure = proof_only(@tenure_if_leading())
   @node.receive(message)
+  if message.body is :append(_, _, _) and message.term == @node.saved.term {
+    @timekeeper.report_to(message.from)
+  }
+
   apply_committed(@node, edit @replica, edit @checkpoint)
 }
 

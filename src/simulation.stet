@@ -11,6 +11,7 @@ import ./screen { Screen }
 import ./server { Message }
 import ./stopwatch
 import ./terminal { Terminal }
+import ./timekeeper { ClockReport }
 
 // The simulation gives up when the kitchen has been stuck this long, with nothing left to wait for.
 const patience = 5m
@@ -18,7 +19,7 @@ const patience = 5m
 // Once the work is done, followers get this long to catch up. Without a leader they never would.
 const time_to_catch_up = 10s
 
-type Packet = peer(Message) | request(to: ServerId, Frozen<Request>)
+type Packet = peer(Message) | clock(ClockReport) | request(to: ServerId, Frozen<Request>)
 
 type World {
   now: Duration = 0s,
@@ -150,6 +151,7 @@ fn World.deliver_until(edit self, time: Duration) {
 fn World.deliver(edit self, take packet: Packet) {
   id = match packet {
     :peer(message) => message.to
+    :clock(report) => report.to
     :request(to, _) => to
   }
 
@@ -157,6 +159,7 @@ fn World.deliver(edit self, take packet: Packet) {
   edit running = @machines[id].server() else panic("a reachable machine is on")
   match take packet {
     :peer(message) => running.receive(message)
+    :clock(report) => running.hear(report)
     :request(_, request) => running.submit(request)
   }
 
@@ -173,6 +176,7 @@ fn World.send_request(edit self) {
 fn World.follow_up(edit self, id: ServerId) {
   edit running = @machines[id].server() else return
   outbox = running.take_outbox()
+  clock_report = running.take_clock_report()
   term = running.node.saved.term
   if running.node.is_leader() and term > @latest_term {
     @latest_term = term
@@ -181,6 +185,7 @@ fn World.follow_up(edit self, id: ServerId) {
 
   if @machines[id].is_reachable() {
     for message in take outbox { @network.send(@now, :peer(message)) }
+    if clock_report is some(report) { @network.send(@now, :clock(report)) }
   }
 
   @update_screen(id)

@@ -85,24 +85,24 @@ pub fn Timekeeper.corrected(self, lap: Duration) -> Duration {
   lap
 }
 
-// Call this for each lap as leader. It returns how much time to count.
-pub fn Timekeeper.lead_for(edit self, lap: Duration) -> Duration {
-  claim result == (old self).corrected(lap)
+// Call this for every lap. It returns how much time to count, which is none except as leader.
+pub fn Timekeeper.count(edit self, lap: Duration, is_leader: Bool) -> Duration {
+  claim result == if is_leader { (old self).corrected(lap) } else { 0s }
 
-  counted = @corrected(lap)
+  // What it heard in an earlier term can't make a new leader count the time before its election.
+  claim is_leader or @witnesses.is_empty()
+
   @uptime += lap
+  if not is_leader {
+    @witnesses.clear()
+    return 0s
+  }
+
   @leader = none
+  counted = @corrected(lap)
   if counted != lap {
     for _, edit witness in @witnesses { witness.lead = remembered(witness.lead + lap - counted) }
   }
 
   counted
-}
-
-// Call this for any other lap. A new leader owes nothing for the time before its election.
-pub fn Timekeeper.follow_for(edit self, lap: Duration) {
-  claim @witnesses.is_empty()
-
-  @uptime += lap
-  @witnesses.clear()
 }

@@ -9,10 +9,10 @@ fn Room.new(size: Size) -> Room {
 fn Room.run(edit self, time: Duration, rates: [Int]) -> Duration {
   var counted = 0s
   for _ in 0..time / 20ms {
-    counted += @keepers[0].lead_for(20ms * rates[0] / 100)
+    counted += @keepers[0].count(20ms * rates[0] / 100, is_leader: true)
     for id in 1..rates.size {
       @keepers[id].report_to(0)
-      @keepers[id].follow_for(20ms * rates[id] / 100)
+      _ = @keepers[id].count(20ms * rates[id] / 100, is_leader: false)
       if @keepers[id].take_report() is some(report) { @keepers[0].hear(report) }
     }
   }
@@ -60,7 +60,7 @@ test "a follower's restart isn't taken for a slow clock, and it has its say afte
 test "a report that was repeated or overtaken changes nothing" {
   var keeper = Timekeeper.new(0, 3, 0)
   keeper.hear(ClockReport { from: 1, to: 0, boot: 1, uptime: 5s })
-  _ = keeper.lead_for(20ms)
+  _ = keeper.count(20ms, is_leader: true)
   before = copy keeper.witnesses
   (boot, uptime) = each((Size(1), 5s), (Size(1), 4s), (Size(0), 9s))
   keeper.hear(ClockReport { from: 1, to: 0, boot, uptime })

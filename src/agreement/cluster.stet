@@ -4,18 +4,21 @@ import /src/kitchen { Command }
 import /src/raft { ServerId }
 import /src/requests { Request }
 import /src/server { Disk, Entry, Message, Server, later_entries_only_add }
+import /src/timekeeper { ClockReport }
 import /src/timers { extends }
 import ./protocol { State, leads_to }
 import ./run { agree }
 import ./safety { Snapshot }
 
 // Any message that was ever sent can be delivered, any number of times or never. A server that's
-// down or cut off just has no events.
+// down or cut off just has no events. A clock report can say anything at all.
 pub type Event =
   | wake(clock: Moment)
   | submit(Frozen<Request>)
   | send_outbox
   | receive(position: Size)
+  | send_clock_report
+  | hear(ClockReport)
   | restart(clock: Moment, seed: u64)
 
 pub type Cluster {
@@ -66,6 +69,8 @@ pub fn Cluster.play(edit self, id: ServerId, event: Event) {
     :submit(request) => @servers[id].submit(request)
     :send_outbox => @sent.append(@servers[id].take_outbox())
     :receive(position) => @servers[id].receive(@sent[position])
+    :send_clock_report => { _ = @servers[id].take_clock_report() }
+    :hear(report) => @servers[id].hear(report)
     :restart(clock, seed) => @servers[id] = restarted(copy @servers[id], id, size, clock, seed)
   }
 
