@@ -533,3 +533,9 @@ test "a minority's bad clocks cost a good leader nothing, even if they're most o
     expect (world.lag() - lag).abs() <= 100ms
   }
 }
+
+test "a stream of requests doesn't keep a leader whose clock has stopped" {
+  var text = "servers 2\n{egg}\nat 5s order 1 egg\nat 10s drift leader -100%\n"
+  for halves in 20..240 { text.add("at {halves * 500}ms cancel 8\n") }
+  expect wait_for_egg(play(text, u64(each(0..10)))) is some(wait) and 59s <= wait <= 75s
+}
