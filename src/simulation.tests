@@ -539,3 +539,29 @@ test "a stream of requests doesn't keep a leader whose clock has stopped" {
   for halves in 20..240 { text.add("at {halves * 500}ms cancel 8\n") }
   expect wait_for_egg(play(text, u64(each(0..10)))) is some(wait) and 59s <= wait <= 75s
 }
+
+type Laps = Int where 1 <= it <= 150
+type FewClocks = List<ClockRate> where it.size <= 3
+
+test "one good clock in a majority keeps time going, whatever the leader's does and staff ask" (
+  leaders_clock: ClockRate,
+  others: FewClocks,
+  laps_per_request: Laps,
+  weather: Weather,
+  seed: u64,
+) {
+  // The leader, these others and the good clock are a bare majority.
+  var world = World.drawn(2 * others.size + 3, weather, seed)
+  ids = world.settled_servers()
+  for i, clock in [leaders_clock] + others { world.strike(:server(ids[i]), clock.fault()) }
+  for id in ids[others.size + 2..] { world.strike(:server(id), :crash(none)) }
+
+  goal = world.agreed_time + 1s
+  deadline = world.now + 1m
+  while world.agreed_time < goal and world.now < deadline {
+    world.terminal.ask(world.now, "8", :control(:cancel, none))
+    world.wait(laps_per_request * stopwatch.reading_interval)
+  }
+
+  expect world.agreed_time >= goal
+}
