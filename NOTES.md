@@ -30,6 +30,8 @@
   second out, and the half second isn't won back. Each change of drift can cost up to about 3s.
 - A majority of bad clocks that are all fast, or all slow, overrule a good leader, since nobody can
   tell that from a bad leader. A clock at under a sixth of the leader's rate has no say.
+- A leader takes no requests once its time has stood still for a second of a follower's, so that it
+  falls silent and is replaced.
 - A clock that's set forward by 80ms or less looks like time passing, and is treated as drift.
 - Apart from drift, a step can end up to 1.1s early for each time that it's started or resumed. That
   takes a slow commit, since a leader may have ten entries uncommitted. Usually it's under 0.2s.

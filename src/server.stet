@@ -200,16 +200,20 @@ pub fn Server.receive(edit self, message: Message) {
 
 // A request is dropped unless this server can log it, so its sender has to repeat it.
 pub fn Server.submit(edit self, take request: Frozen<Request>) {
-  spec is_logged = (old self).can_append() and not (old self).has_request((old request).number)
+  spec is_logged = (old self).takes_requests() and not (old self).has_request((old request).number)
   spec entry = Entry { term: old @node.saved.term, command: :request(old request) }
   claim identical(
     @node.saved.log,
     if is_logged { old @node.saved.log + [entry] } else { old @node.saved.log },
   )
 
-  if @can_append() and not @has_request(request.number) { @node.propose(:request(request)) }
+  if @takes_requests() and not @has_request(request.number) { @node.propose(:request(request)) }
   apply_committed(@node, edit @replica, edit @checkpoint)
 }
+
+// Each entry serves as a heartbeat, so a leader whose time is stuck would never be replaced if it
+// kept logging requests.
+fn Server.takes_requests(self) -> Bool { @can_append() and not @timekeeper.is_stuck() }
 
 // Logging a repeat would do no harm to the kitchen, but would take a tick's place in the backlog.
 fn Server.has_request(self, number: Size) -> Bool {

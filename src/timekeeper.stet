@@ -3,6 +3,7 @@
 // out in the same direction. So good clocks overrule a bad leader, and bad ones can't if they're
 // few.
 import ./raft { ServerId }
+import ./requests { tick }
 import ./stopwatch { longest_lap }
 
 const report_interval = 200ms
@@ -16,6 +17,9 @@ const largest_lead = 2s
 // No stopwatch measures more than five times the true time, even if its clock keeps being set. So
 // one that's slower than the leader's by more than this factor is surely bad, and has no say.
 const largest_credible_ratio = 6
+
+// A leader is stuck if one follower reports this many times while it counts less than a tick.
+const reports_when_stuck = 5
 
 // `uptime` is the time that the sender has measured since it started for the `boot`th time.
 pub data ClockReport { from: ServerId, to: ServerId, boot: Size, uptime: Duration }
@@ -31,6 +35,8 @@ pub type Timekeeper {
   next_report: Duration = 0s,
   leader: ServerId? = none,
   witnesses: Map<ServerId, Witness> = Map(),
+  part_tick: Duration = 0s,
+  reports_this_tick: Map<ServerId, Int> = Map(),
 }
 
 pub fn Timekeeper.new(id: ServerId, cluster_size: Size, boot: Size) -> Timekeeper {
@@ -64,6 +70,12 @@ pub fn Timekeeper.hear(edit self, report: ClockReport) {
   }
 
   @witnesses[report.from] = witness
+  @reports_this_tick.increment(report.from)
+}
+
+// Whether its time is standing still while a follower's passes.
+pub fn Timekeeper.is_stuck(self) -> Bool {
+  @reports_this_tick.any((_, reports) => reports >= reports_when_stuck)
 }
 
 fn remembered(lead: Duration) -> Duration { lead.clamp(-largest_lead, largest_lead) }
@@ -95,6 +107,7 @@ pub fn Timekeeper.count(edit self, lap: Duration, is_leader: Bool) -> Duration {
   @uptime += lap
   if not is_leader {
     @witnesses.clear()
+    @reports_this_tick.clear()
     return 0s
   }
 
@@ -102,6 +115,12 @@ pub fn Timekeeper.count(edit self, lap: Duration, is_leader: Bool) -> Duration {
   counted = @corrected(lap)
   if counted != lap {
     for _, edit witness in @witnesses { witness.lead = remembered(witness.lead + lap - counted) }
+  }
+
+  @part_tick += counted
+  if @part_tick >= tick {
+    @part_tick -= tick
+    @reports_this_tick.clear()
   }
 
   counted

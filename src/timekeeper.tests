@@ -57,6 +57,21 @@ test "a follower's restart isn't taken for a slow clock, and it has its say afte
   expect (room.run(1m, [200, 100, 100]) - 1m).abs() <= 1s
 }
 
+test "a leader is stuck only while its time stands still and a follower's passes" {
+  var room = Room.new(3)
+  for _ in 0..500 {
+    _ = room.run(20ms, [100, 200, 100])
+    expect not room.keepers[0].is_stuck()
+  }
+
+  _ = room.run(5s, [0, 0, 0])
+  expect not room.keepers[0].is_stuck()
+  _ = room.run(2s, [0, 100, 0])
+  expect room.keepers[0].is_stuck()
+  _ = room.run(100ms, [100, 100, 0])
+  expect not room.keepers[0].is_stuck()
+}
+
 test "a report that was repeated or overtaken changes nothing" {
   var keeper = Timekeeper.new(0, 3, 0)
   keeper.hear(ClockReport { from: 1, to: 0, boot: 1, uptime: 5s })
