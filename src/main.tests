@@ -72,3 +72,81 @@ test "bad input exits with 2" with scenarios {
     expect run_command("empty --chaos 0s").exit_code == 2
   })
 }
+
+test "too many servers, too long a step and too late a line are refused" with scenarios {
+  (input, message) = each(
+    (
+      "servers 10\nstep egg boil 60s\nat 5s order 1 egg\n",
+      "line 1: expected a number of servers from 1 to 9, but found `10`",
+    ),
+    (
+      "servers 3\nstep egg boil 30d\n",
+      "line 2: expected a time such as 0s, 250ms or 4m30s, up to 240h, but found `30d`",
+    ),
+    (
+      "servers 3\nstep egg boil 60s\nat 240h0m1s order 1 egg\n",
+      "line 3: expected a time such as 0s, 250ms or 4m30s, up to 240h, but found `240h0m1s`",
+    ),
+  )
+  with_tool(() => {
+    expect run_command("-", input: input)
+      == CommandResult { exit_code: 2, stderr: "kitchen: {message}\n" }
+  })
+}
+
+test "nine servers and a step of 240h are accepted" with scenarios {
+  with_tool(() => {
+    expect run_command("-", input: "servers 9\nstep ham cure 240h\n") == CommandResult {
+      stdout: """
+        true time  agreed  late  table  event
+
+        No prompts.
+        Ended at 0:00.00, with agreed time at 0:00.00.
+
+        """,
+    }
+  })
+}
+
+const lone_egg = "servers 1\nstep egg boil 60s\nat 5s order 1 egg"
+
+test "an outage of 100 years is accepted, and a run whose work is done doesn't wait for it"
+    with scenarios {
+  with_tool(() => {
+    expect run_command("-", input: "{lone_egg}\nat 70s crash s1 for 100y\n") == CommandResult {
+      stdout: """
+        true time   agreed    late  table  event
+          0:01.18                          * s1 leads term 1, with its clock right
+          0:05.00  0:03.80   0.00s  1      ordered egg
+          0:05.00  0:03.80   0.00s  1      egg: start boil
+          1:04.98  1:03.80  -0.02s  1      egg: finish boil
+          1:04.98  1:03.80  -0.02s  1      serve egg
+          1:10.00                          * s1 crashes
+
+        4 prompts, late by 0.00s at the median, from -0.02s to 0.00s.
+        Ended at 1:10.00, with agreed time at 1:08.80.
+
+        """,
+    }
+  })
+}
+
+test "a lone server goes by its own clock" with scenarios {
+  with_tool(() => {
+    expect run_command("-", input: "{lone_egg}\nat 4s drift s1 +100%\n") == CommandResult {
+      stdout: """
+        true time   agreed     late  table  event
+          0:01.18                           * s1 leads term 1, with its clock right
+          0:04.00                           * s1's clock runs 100% fast
+          0:05.00  0:04.80    0.00s  1      ordered egg
+          0:05.00  0:04.80    0.00s  1      egg: start boil
+          0:35.00  1:04.80  -30.00s  1      egg: finish boil
+          0:35.00  1:04.80  -30.00s  1      serve egg
+
+        4 prompts, late by 0.00s at the median, from -30.00s to 0.00s.
+        Ended at 0:35.00, with agreed time at 1:04.80.
+
+        """,
+    }
+  })
+}
