@@ -78,3 +78,29 @@ test "an odd line is read or refused, with no panic" {
   answer = complaint("step a b 1s\n{each(openings)} {each(odd_words)} {each(odd_words)}")
   expect answer == "none" or answer.starts_with("2: expected ")
 }
+
+type Place = start_of_line | step_length
+
+test "a time is accepted just if it's within 240h" (tenths: u64, place: Place) {
+  // Small numbers are drawn most often, so these put some of them close to the limit.
+  total = i128(tenths) + each(1, 8_640_000, 8_640_001)
+  answer = match place {
+    :start_of_line => complaint("\nat {total}00ms cancel 7")
+    :step_length => complaint("\nstep a b {total}00ms")
+  }
+
+  if total <= 8_640_000 {
+    expect answer == "none"
+  } else {
+    expect answer.starts_with("2: ") and answer.contains("up to 240h")
+  }
+}
+
+test "a number of servers is accepted just if it's from 1 to 9" (count: i128) {
+  answer = complaint("\nservers {count}")
+  if 1 <= count <= 9 {
+    expect answer == "none"
+  } else {
+    expect answer.starts_with("2: ") and answer.contains("from 1 to 9")
+  }
+}

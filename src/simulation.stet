@@ -39,6 +39,8 @@ type World {
 // Fails if two servers ever derive different prompts.
 pub fn run(scenario: Scenario, seed: u64, chaos_interval: Interval? = none) -> History
     uses nothing {
+  claim if succeeds { result.ended_at <= 240h }
+
   var rng = random.new(seed)
   var world = World {
     machines: List.filled_by(scenario.servers, id => Machine.new(id, scenario.servers, rng.next())),
