@@ -8,8 +8,6 @@
   prompt is measured from its own cause, so one failover isn't charged to every later prompt.
 - **What do pauses and cancellations act on?** Here it's a dish or a whole table. A single step
   can't be canceled, since the steps that depend on it could then never start.
-- **Should a scenario's size have a limit?** Here it has none, so `at 100y` or a billion servers
-  runs until memory is gone. A limit would refuse those at once, but the spec gives no number.
 
 ## Rules that must always hold
 1. Agreed time never runs backward.
@@ -60,3 +58,5 @@
   down, even if a table is left paused. Servers that are behind then get up to 10s to catch up. It
   gives up after 5 minutes without progress, counted from the end of the scenario's last outage that
   has an end.
+- A run that gives up at 240h blames the servers if they had made no progress for the last 5 minutes,
+  as in an outage of 100 years. Otherwise it names the limit.

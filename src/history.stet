@@ -15,10 +15,13 @@ pub type Sight = prompt(Prompt) | incident(Incident)
 // `at` is true time.
 pub data Event { at: Duration, sight: Sight }
 
+// Unless it finished, the simulation gave up with requests unanswered or timers running.
+pub type Ending = finished | stalled | out_of_time
+
 pub data History {
   events: List<Event>,
   requests_made_at: List<Duration>,
   ended_at: Duration,
   agreed_time: Duration,
-  is_stalled: Bool,  // The simulation gave up, with requests unanswered or timers running.
+  ending: Ending,
 }

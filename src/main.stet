@@ -4,7 +4,7 @@ import system
 import ./chaos
 import ./parser
 import ./report
-import ./scenario { server_name }
+import ./scenario { longest_run, server_name }
 import ./simulation
 
 // Simulates a kitchen's servers, and prints its timeline and how late each prompt was.
@@ -17,7 +17,7 @@ data Options {
 Options is cli.Cli { scenario as "SCENARIO" }
 
 table Failure  | exit_code: u8 {
-  stalled      | 1
+  gave_up      | 1
   bad_input    | 2
   lost_output  | 3
   disagreement | 4
@@ -43,5 +43,9 @@ fn main() -> u8 {
     return stop(:lost_output, "the output is incomplete: {e}")
   }
 
-  if history.is_stalled { stop(:stalled, "the servers stopped making progress") } else { 0 }
+  match history.ending {
+    :finished => 0
+    :stalled => stop(:gave_up, "the servers stopped making progress")
+    :out_of_time => stop(:gave_up, "the run reached its limit of {longest_run / 1h}h")
+  }
 }

@@ -2,7 +2,8 @@
 import time
 import ./requests { Control, Length, Recipe, Step, tick }
 import ./scenario {
-  ClusterSize, Conditions, Cue, Drift, Fault, Happening, Probability, Scenario, Target,
+  ClusterSize, Conditions, Cue, Drift, Fault, Happening, Probability, Scenario, Target, TimeInRun,
+  longest_run, most_servers,
 }
 
 pub data BadLine { number: Int, message: Text }
@@ -34,7 +35,7 @@ pub fn parse(text: Str) -> Scenario {
 fn Parser.read_line(edit self, words: [Str]) {
   match words {
     [] => {}
-    ["at", at, _, ..] => @add_cue(Cue { at: duration(at), happening: @happening(words[2..]) })
+    ["at", at, _, ..] => @add_cue(Cue { at: time_in_run(at), happening: @happening(words[2..]) })
     ["at", ..] => fail expected("at TIME, and then what happens")
     _ if not @scenario.cues.is_empty() => fail expected("an `at` line, since those come last")
     ["step", dish, name, length] => @add_step(dish, name, length, [])
@@ -127,13 +128,18 @@ fn duration(word: Str) -> Duration {
   fail unexpected(word, "a time such as 0s, 250ms or 4m30s")
 }
 
+fn time_in_run(word: Str) -> TimeInRun {
+  if time.parse_duration(word) is some(parsed) and TimeInRun.of(parsed) is some(at) { return at }
+  fail unexpected(word, "a time such as 0s, 250ms or 4m30s, up to {longest_run / 1h}h")
+}
+
 fn step_length(word: Str) -> Length {
-  Length.of(duration(word)) else fail unexpected(word, "a positive multiple of {tick}")
+  Length.of(time_in_run(word)) else fail unexpected(word, "a positive multiple of {tick}")
 }
 
 fn cluster_size(word: Str) -> ClusterSize {
   if word.to_int() is some(count) and ClusterSize.of(count) is some(size) { return size }
-  fail unexpected(word, "a number of servers, 1 or more")
+  fail unexpected(word, "a number of servers from 1 to {most_servers}")
 }
 
 fn fraction(word: Str) -> F64? { (try word.strip_suffix("%")?.to_float()) / 100.0 }

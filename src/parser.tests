@@ -50,7 +50,7 @@ test "a mistake is reported with its line" {
   expect complaint("step a/2 b 1s") == "1: expected a dish's name without a slash, but found `a/2`"
   expect complaint("at 0s order 7 soup") == "1: expected a dish that has steps, but found `soup`"
   expect complaint("at -1s cancel 7")
-    == "1: expected a time such as 0s, 250ms or 4m30s, but found `-1s`"
+    == "1: expected a time such as 0s, 250ms or 4m30s, up to 240h, but found `-1s`"
   expect complaint("at 0s crash s4")
     == "1: expected leader, or a server from s1 to s3, but found `s4`"
   expect complaint("at 0s crash s3\nservers 2") == "2: expected an `at` line, since those come last"
@@ -58,7 +58,7 @@ test "a mistake is reported with its line" {
     == "1: expected a rate from -100% to +100%, but found `101%`"
   expect complaint("at 0s skew s1 6000y\nat 0s skew s2 -6000y")
     == "2: expected skews of at most 10,000 years in all"
-  expect complaint("servers 0") == "1: expected a number of servers, 1 or more, but found `0`"
+  expect complaint("servers 0") == "1: expected a number of servers from 1 to 9, but found `0`"
   expect complaint("delay 2s 1s") == "1: expected the shorter delay first"
   expect complaint("loss nan%") == "1: expected a share from 0% to 100%, but found `nan%`"
 }

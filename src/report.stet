@@ -66,7 +66,7 @@ fn lateness_summary(take latenesses: List<Duration>) -> Text {
 }
 
 fn ending(history: History) -> Text {
-  verb = if history.is_stalled { "Gave up" } else { "Ended" }
+  verb = if history.ending is :finished { "Ended" } else { "Gave up" }
   var text = "{verb} at {clock_face(history.ended_at)}, with agreed time at {clock_face(history.agreed_time)}.\n"
   for table_name in unserved_tables(history) {
     text.add("Table {printf.replace_control_chars(table_name)} wasn't served.\n")

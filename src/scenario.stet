@@ -2,7 +2,11 @@
 import ./raft { ServerId }
 import ./requests { Action }
 
-pub type ClusterSize = Size where it >= 1
+pub const most_servers = 9
+pub const longest_run = 240h
+
+pub type ClusterSize = Size where 1 <= it <= most_servers
+pub type TimeInRun = Duration where 0s <= it <= longest_run
 pub type Probability = F64 where 0.0 <= it <= 1.0
 
 // In millionths, from a clock that has stopped to one that runs at twice the true rate.
@@ -23,7 +27,7 @@ pub type Fault = crash(Duration?) | isolate(Duration?) | skew(Duration) | drift(
 pub type Happening = request(table_name: Text, Action) | fault(Target, Fault)
 
 // `at` is true time.
-pub data Cue { at: Duration, happening: Happening }
+pub data Cue { at: TimeInRun, happening: Happening }
 
 // The cues are in order of time.
 pub data Scenario {

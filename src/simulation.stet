@@ -1,12 +1,12 @@
 // Plays a scenario on simulated machines. The same scenario and seed always give the same history.
 import random
 import ./chaos { Chaos, Interval }
-import ./history { Event, History, Incident }
+import ./history { Ending, Event, History, Incident }
 import ./machine { Machine }
 import ./network { Network }
 import ./raft { ServerId, Term }
 import ./requests { Request }
-import ./scenario { Cue, Fault, Scenario, Target }
+import ./scenario { Cue, Fault, Scenario, Target, longest_run }
 import ./screen { Screen }
 import ./server { Message }
 import ./stopwatch
@@ -33,7 +33,8 @@ type World {
   latest_term: Term = 0,  // The latest that has had a leader.
   agreed_time: Duration = 0s,
   is_cooking: Bool = false,
-  hopeful_until: Duration = 0s,  // The time of the last progress, or of the last planned recovery.
+  last_progress: Duration = 0s,
+  hopeful_until: Duration = 0s,  // The time of the last line, or of the last planned recovery.
 }
 
 // Fails if two servers ever derive different prompts.
@@ -55,11 +56,9 @@ pub fn run(scenario: Scenario, seed: u64, chaos_interval: Interval? = none) -> H
     world.play(cue)
   }
 
-  while world.has_work() and world.now < world.hopeful_until + patience { world.step() }
-  if not world.has_work() { world.wait_for_followers() }
-
+  ending = world.finish()
   History {
-    is_stalled: world.has_work(),
+    ending,
     events: world.events,
     requests_made_at: world.terminal.made_at,
     ended_at: world.now,
@@ -69,9 +68,27 @@ pub fn run(scenario: Scenario, seed: u64, chaos_interval: Interval? = none) -> H
 
 fn World.has_work(self) -> Bool { @terminal.is_waiting() or @is_cooking }
 
+// Runs until the work is done, or there's no more hope or time for it.
+fn World.finish(edit self) -> Ending {
+  claim if succeeds and old @now <= longest_run { @now <= longest_run }
+
+  while @has_work()
+      and @now < max(@last_progress, @hopeful_until) + patience
+      and @next_wake <= longest_run {
+    @step()
+  }
+
+  if @has_work() {
+    return if @now < @last_progress + patience { :out_of_time } else { :stalled }
+  }
+
+  @wait_for_followers()
+  :finished
+}
+
 // This is so that their last prompts are compared too.
 fn World.wait_for_followers(edit self) {
-  deadline = @now + time_to_catch_up
+  deadline = min(@now + time_to_catch_up, longest_run)
   while not @has_heard_from_all() and @next_wake <= deadline { @step() }
 }
 
@@ -204,9 +221,10 @@ fn World.update_screen(edit self, id: ServerId) {
     @terminal.see(prompt)
   }
 
+  // Passing time is no progress if all that's wanted is an answer.
   has_news = @screen.shown.size > already_shown
-  if has_news or (@is_cooking and board.now > @agreed_time) {
-    @hopeful_until = max(@hopeful_until, @now)
+  if has_news or (board.now > @agreed_time and (@is_cooking or not @has_work())) {
+    @last_progress = @now
   }
 
   if has_news { @is_cooking = board.is_counting_down() }

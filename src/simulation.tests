@@ -50,7 +50,7 @@ test "crashes, isolation and wild clocks don't change a table's agreed timeline"
   )
   expect agreed_timeline(calm).last() == "14s serve steak, salad"
   expect agreed_timeline(stormy) == agreed_timeline(calm)
-  expect stormy.ended_at > calm.ended_at and not stormy.is_stalled
+  expect stormy.ended_at > calm.ended_at and stormy.ending is :finished
 }
 
 test "a race between cancellation and expiry can go either way, but never both" {
@@ -73,14 +73,14 @@ test "a seed repeats its history" {
 test "the simulation waits out a long outage, but gives up on one with no end" {
   crashes = "at 3s order 7 steak\nat 5s crash s1\nat 5s crash s2"
   expect was_shown(play("{crashes} for 10m"), "serve steak")
-  expect play(crashes).is_stalled
-  expect play("servers 1\nloss 100%\nat 0s order 7 steak").is_stalled
+  expect play(crashes).ending is :stalled
+  expect play("servers 1\nloss 100%\nat 0s order 7 steak").ending is :stalled
 }
 
 test "a long step or a dish that stays paused isn't a stall" {
   expect was_shown(play("servers 1\nstep stew simmer 10m\nat 0s order 7 stew"), "serve stew")
   history = play("at 3s order 7 steak\nat 4s pause 7")
-  expect not history.is_stalled and history.ended_at < 5s
+  expect history.ending is :finished and history.ended_at < 5s
 }
 
 test "a fault misses if it's for the leader and there's none" {
@@ -154,7 +154,7 @@ test "under chaos, servers agree, every request is answered, and no step is cut 
   text =
     "{menu}\nservers {servers}\nloss {loss}%\nduplicates 10%\ndelay 1ms 150ms\n{service(wishes)}"
   history = run(parser.parse(text), seed, 3s)
-  expect not history.is_stalled
+  expect history.ending is :finished
   answers = shown(history).filter_map(((_, prompt)) => prompt.answers())
   expect answers == List.filled_by(wishes.size + 4, number => Size(number))
   check_as_a_cook(history)
@@ -313,7 +313,7 @@ test "a run ends within 10s of its work and its last line, whatever state the se
   plan.cues.push(Cue { at: 19s, happening: :fault(:server(troubles.size), :crash(0s)) })
   plan.cues.push(Cue { at: 20s, happening: :fault(:leader, :skew(1h)) })
   history = run(plan, seed)
-  expect was_shown(history, "serve salad") and not history.is_stalled
+  expect was_shown(history, "serve salad") and history.ending is :finished
   expect 20s <= history.ended_at <= 30s
 }
 
@@ -564,4 +564,48 @@ test "one good clock in a majority keeps time going, whatever the leader's does 
   }
 
   expect world.agreed_time >= goal
+}
+
+// No simulated time passes on the way, so the servers have their first election then.
+fn World.shortly_before_the_limit(time_left: Duration) -> World {
+  var world = World.quiet(3)
+  world.next_wake = longest_run - time_left
+  _ = world.settled_servers()
+  world
+}
+
+fn World.order_stew(edit self) {
+  @play(Cue {
+    at: @now,
+    happening: parser.parse("step stew simmer 1h\nat 0s order 7 stew").cues[0].happening,
+  })
+}
+
+test "a run with work left gives up at the limit, and blames the servers only if they were stuck" {
+  (outage_starts, ending) = each((0s, Ending.stalled), (4m, Ending.out_of_time))
+  var world = World.shortly_before_the_limit(6m)
+  world.order_stew()
+  world.wait(outage_starts + 1s)
+  for id in 0..2 {
+    world.play(Cue { at: world.now, happening: :fault(:server(id), :crash(1h)) })
+  }
+
+  expect world.finish() == ending and world.now == 240h
+}
+
+test "servers that were idle until just before the limit weren't stuck" {
+  var world = World.shortly_before_the_limit(6m)
+  world.wait(longest_run - world.now)
+  world.order_stew()
+  expect world.finish() == :out_of_time and world.now == 240h
+}
+
+test "followers get no time to catch up past the limit" {
+  var world = World.shortly_before_the_limit(5s)
+  world.terminal.ask(world.now, "7", :control(:pause, none))
+  world.wait(1s)
+  for id in 0..2 { world.strike(:server(id), :crash(none)) }
+  world.strike(:server(2), :crash(0s))
+  world.wait(1s)
+  expect world.finish() == :finished and world.now == 240h
 }
