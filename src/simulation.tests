@@ -513,6 +513,41 @@ test "on a bad network too, agreed time keeps the majority's pace" (clock: Clock
   expect (world.lag() - lag).abs() <= 7s
 }
 
+test "followers that have restarted still correct their leader" {
+  faults =
+    "at 2m crash s1 for 5s\nat 3m crash s2 for 5s\nat 4m crash s3 for 5s\nat 5m drift leader +100%"
+  history = play("{egg}\n{faults}\nat 5m order 1 egg", u64(each(0..5)))
+  expect (true_length(history, 0) - 60s).abs() <= 1s
+}
+
+test "a leader whose clock keeps being set forward a little is corrected too" {
+  var text = "{egg}\nat 5s order 1 egg\n"
+  for lap in 300..1500 { text.add("at {lap * 20}ms skew leader +80ms\n") }
+  expect (true_length(play(text), 0) - 60s).abs() <= 1s
+}
+
+type Outages = List<(Bool, Tenths)> where it.size <= 8
+
+test "with no drift, uneven delays and followers' outages never change a leader's pace" (
+  outages: Outages,
+  seed: u64,
+) {
+  var world = World.drawn(3, :usual, seed)
+  ids = world.settled_servers()
+  uneven = scenario.Conditions { shortest_delay: 0s, longest_delay: 300ms, duplicates: 0.2 }
+  world.network = Network.new<Packet>(uneven, seed)
+
+  // The leader's log has a tick for each 100ms, whenever those are committed.
+  start = world.now
+  logged = world.log_size(ids[0])
+  for i, (is_crash, tenths) in outages {
+    length = tenths * 100ms
+    world.strike(:server(ids[1 + i % 2]), if is_crash { :crash(length) } else { :isolate(length) })
+    world.wait(length + 5s)
+    expect world.log_size(ids[0]) - logged == (world.now - start) / 100ms
+  }
+}
+
 type BadClocks = List<ClockRate> where 1 <= it.size <= 4
 
 test "a minority's bad clocks cost a good leader nothing, even if they're most of its followers" (
