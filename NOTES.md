@@ -1,20 +1,14 @@
 # Notes
 
 ## Open questions about the spec
-- **Should time without a leader be made up afterward?** Here it isn't. Agreed time stands still
-  until a new leader counts again, so a failover makes running timers late. Making it up would mean
-  trusting a clock, and could end a step that the cooks had only just been told to start.
-- **What is a prompt late against?** Here it's true time, which only the simulator knows, and each
-  prompt is measured from its own cause, so one failover isn't charged to every later prompt.
-- **What do pauses and cancellations act on?** Here it's a dish or a whole table. A single step
-  can't be canceled, since the steps that depend on it could then never start.
+None.
 
 ## Rules that must always hold
 1. Agreed time never runs backward.
 2. Each timer expires at most once, however often servers crash and replay their logs.
 3. When a cancellation races an expiry, whichever is first in the log wins, and the other never
    happens.
-4. Every server tells the kitchen the same things in the same order.
+4. Every server tells the kitchen the same things in the same order, from the log alone.
 5. No step starts before the steps it depends on have finished.
 6. A wrong time of day never takes food off early: setting a server's clock, or electing a leader
    whose clock is hours out, doesn't move agreed time by that much.
@@ -24,6 +18,12 @@
 9. While a majority have good clocks and are in touch, no other clock sets the pace of the cooking.
 
 ## Other rules
+- Time without a leader isn't made up afterward. Agreed time stands still until a new leader counts
+  again, so a failover makes running timers late.
+- A new leader may count the lap in which it was elected, which is at most 100ms.
+- Lateness is in true time, and each prompt is measured from its own cause, so one failover isn't
+  charged to every later prompt.
+- Pauses and cancellations act on a dish or a whole table, and never on a single step.
 - A leader with a bad clock is corrected, and usually stays leader. That begins once it's half a
   second out, and the half second isn't won back. Each change of drift can cost up to about 3s.
 - A majority of bad clocks that are all fast, or all slow, overrule a good leader, since nobody can
@@ -52,7 +52,7 @@
 - Elections time out after 1s to 2s, so the first leader comes about then, and a network with round
   trips of over 0.8s may lose agreed time, or elect nobody.
 - A server whose clock has stopped stands for election when one that's behind it nudges it, so that
-  failover can take two elections and about 10s.
+  failover can take two elections and about 10s, or longer if packets are lost.
 - Of an even number of prompts, the summary's median is the later of the middle two.
 - A run ends when every line has been played, every request is answered and no timer is counting
   down, even if a table is left paused. Servers that are behind then get up to 10s to catch up. It
