@@ -76,6 +76,9 @@ pub type Server {
   claim @replica.applied == @node.committed and is_replay_of(@replica, @node.saved.log)
   claim @checkpoint.applied <= @node.committed and is_replay_of(@checkpoint, @node.saved.log)
 
+  // Its timekeeper's majorities are of all the servers.
+  claim @timekeeper.cluster_size == @node.state().cluster_size
+
   claim every method except [receive] { raft.obeys(old @node, @node) }
 
   // The time that it adds as leader comes in single ticks.

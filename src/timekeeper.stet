@@ -29,7 +29,7 @@ data Witness { latest: ClockReport, heard_at: Duration, lead: Duration = 0s }
 
 pub type Timekeeper {
   id: ServerId,
-  cluster_size: Size,
+  pub readonly cluster_size: Size,
   pub readonly boot: Size,
   uptime: Duration = 0s,
   next_report: Duration = 0s,
