@@ -25,7 +25,8 @@ None.
   charged to every later prompt.
 - Pauses and cancellations act on a dish or a whole table, and never on a single step.
 - A leader with a bad clock is corrected, and usually stays leader. That begins once it's half a
-  second out, and the half second isn't won back. Each change of drift can cost up to about 3s.
+  second out, and the half second isn't won back. Each change of drift can cost up to about 3s,
+  even under a good leader, since a clock that has been mended is still remembered as up to 2s out.
 - A majority of bad clocks that are all fast, or all slow, overrule a good leader, since nobody can
   tell that from a bad leader. A clock at under a sixth of the leader's rate has no say.
 - A leader takes no requests once its time has stood still for a second of a follower's, so that it
@@ -47,7 +48,7 @@ None.
   they're carried out once each, in the order that they were made.
 - The cooks' screen is wired to every server, and isn't on the simulated network. A prompt is shown
   when the first server applies its entry.
-- A crash keeps a server's log, term, vote and last checkpoint. Disks never fail.
+- A crash keeps a server's log, term, vote, last checkpoint and count of restarts. Disks never fail.
 - A fault that's meant for the leader does nothing if there's none, and the timeline says so.
 - Elections time out after 1s to 2s, so the first leader comes about then, and a network with round
   trips of over 0.8s may lose agreed time, or elect nobody.

@@ -246,8 +246,8 @@ fn Node.seek_backing(edit self) {
   proved require not @is_leader()
   claim obeys(old self, self)
 
-  // A whole timeout has brought no word from its favorite, whose clock may have stopped. It nudges
-  // only that one, since servers that stood all at once could split the vote every time.
+  // Its favorite hasn't stood in a whole timeout, so that server's clock may have stopped. It
+  // nudges only that one, since servers that stood all at once could split the vote every time.
   if @role is :hopeful(_, some(favorite)) { @send(favorite.id, :nudge) }
 
   @role = :hopeful(Set(), none)
