@@ -8,14 +8,20 @@ None.
 2. Each timer expires at most once, however often servers crash and replay their logs.
 3. When a cancellation races an expiry, whichever is first in the log wins, and the other never
    happens.
-4. Every server tells the kitchen the same things in the same order, from the log alone.
+4. Every server tells the kitchen the same things in the same order, bookings included, from the log
+   alone.
 5. No step starts before the steps it depends on have finished.
 6. A wrong time of day never takes food off early: setting a server's clock, or electing a leader
    whose clock is hours out, doesn't move agreed time by that much.
-7. A table's dishes finish together, unless someone pauses one or orders it too late.
+7. A table's dishes finish together, unless someone pauses one or orders it too late, or one of its
+   steps has to wait for a place at a station.
 8. While a majority of the servers are up and in touch, and one of them has a good clock, the
    kitchen gets a leader and its timers go on.
 9. While a majority have good clocks and are in touch, no other clock sets the pace of the cooking.
+10. No station ever has more steps on it than it has places, through any pause, cancellation, crash
+    or replay.
+11. So long as staff don't pause, cancel or add to any table that has begun, every table cooks, once
+    it begins, exactly as it would alone. Its steps then wait only for its own dishes.
 
 ## Other rules
 - Time without a leader isn't made up afterward. Agreed time stands still until a new leader counts
@@ -35,10 +41,27 @@ None.
 - Apart from drift, a step can end up to 1.1s early for each time that it's started or resumed. That
   takes a slow commit, since a leader may have ten entries uncommitted. Usually it's under 0.2s.
 - A step starts at the last moment that doesn't delay its table. One that could start sooner is
-  announced as held, once. Stoves and cooks are unlimited, and tables never wait for each other.
+  announced as held, once. Cooks are unlimited, and so are steps that name no station.
+- A step takes one place at its station from its start until it finishes or is dropped, and keeps it
+  while paused. A freed place can be taken at the same moment.
+- Due steps get places by table, oldest first, and then in the order of dishes and steps. A table's
+  age is from the order that opened it.
+- A due step whose station is full waits. That's announced once, and it's never announced as held
+  afterward. Its table's other due steps start, and any that would get ahead of it are held.
+- A table is queued until one of its steps starts, and has begun from then on, even if that step is
+  dropped. Its plan is how it would cook alone, with any waits for its own dishes.
+- After each request the kitchen looks ahead, supposing that no more will come, and so that no pause
+  ends. Tables that have begun come first. Then each queued table, oldest first, is booked for the
+  earliest moment from which its whole plan fits in the places that are left.
+- A queued table has no booking, and holds up nobody, while it has a paused dish that isn't canceled
+  or a pause elsewhere leaves it too few places.
+- A booking is announced when it's made or changed, unless it's for now. So is the lack of one, but
+  not a change in the reason for that.
+- After a moment's answer or finishes, tables' prompts come oldest first, and a table's `queued`
+  comes before its holds.
 - An order for a table that's still cooking joins it, and steps that haven't started wait for it.
-  It's too late if one of its dishes takes longer than the table has left. Once a table has been
-  served, its next order begins afresh.
+  It's too late if the table has begun, and one of its dishes takes longer than the table has left.
+  Once a table has been served, its next order begins afresh.
 - A pause stops a dish's timers, and holds any other step that would get ahead of it. Steps that are
   already running go on. Pausing or resuming twice changes nothing, and a table's pause doesn't
   cover dishes that are ordered later.
