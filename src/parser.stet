@@ -1,6 +1,6 @@
 // Reads a scenario file. README.md describes the format.
 import time
-import ./requests { Control, Length, Recipe, Step, tick }
+import ./requests { Control, Length, Places, Recipe, Station, Step, most_places, tick }
 import ./scenario {
   ClusterSize, Conditions, Cue, Drift, Fault, Happening, Probability, Scenario, Target, TimeInRun,
   longest_run, most_servers,
@@ -15,6 +15,7 @@ type Mistake { message: Text }
 
 type Parser {
   scenario: Scenario = Scenario {},
+  stations: Map<Text, Frozen<Station>> = Map(),
   recipes: Map<Text, List<Step>> = Map(),
   total_skew: Duration = 0s,
 }
@@ -38,14 +39,19 @@ fn Parser.read_line(edit self, words: [Str]) {
     ["at", at, _, ..] => @add_cue(Cue { at: time_in_run(at), happening: @happening(words[2..]) })
     ["at", ..] => fail expected("at TIME, and then what happens")
     _ if not @scenario.cues.is_empty() => fail expected("an `at` line, since those come last")
-    ["step", dish, name, length] => @add_step(dish, name, length, [])
-    ["step", dish, name, length, "after", _, ..] => @add_step(dish, name, length, words[5..])
-    ["step", ..] => fail expected("step DISH NAME LENGTH [after NAME...]")
+    ["station", name, count] => @add_station(name, count)
+    ["station", ..] => fail expected("station NAME N")
+    ["step", dish, name, length] => @add_step(dish, name, length, none, [])
+    ["step", dish, name, length, "after", _, ..] => @add_step(dish, name, length, none, words[5..])
+    ["step", dish, name, length, "on", station] => @add_step(dish, name, length, station, [])
+    ["step", dish, name, length, "on", station, "after", _, ..] =>
+      @add_step(dish, name, length, station, words[7..])
+    ["step", ..] => fail expected("step DISH NAME LENGTH [on STATION] [after NAME...]")
     ["servers", count] => @scenario.servers = cluster_size(count)
     ["delay", shortest, longest] => @set_delay(duration(shortest), duration(longest))
     ["loss", share] => @scenario.network.loss = probability(share)
     ["duplicates", share] => @scenario.network.duplicates = probability(share)
-    else => fail expected("servers N, delay MIN MAX, loss N%, duplicates N%, step or at")
+    else => fail expected("servers N, delay MIN MAX, loss N%, duplicates N%, station, step or at")
   }
 }
 
@@ -60,7 +66,18 @@ fn Parser.set_delay(edit self, shortest_delay: Duration, longest_delay: Duration
   @scenario.network = Conditions { ..@scenario.network, shortest_delay, longest_delay }
 }
 
-fn Parser.add_step(edit self, dish: Str, name: Str, length: Str, after: [Str]) {
+fn Parser.add_station(edit self, name: Str, count: Str) {
+  if @stations.has(name) { fail unexpected(name, "a new name for this station") }
+  @stations[name] = Frozen.of(Station { name, places: places(count) })
+}
+
+fn Parser.station(self, name: Str) -> Frozen<Station> {
+  @stations.get(name) else fail unexpected(name, "a station that's declared above")
+}
+
+fn Parser.add_step(edit self, dish: Str, name: Str, length: Str, on: Str?, after: [Str]) {
+  station = on.map(word => @station(word))
+
   // The kitchen calls a table's second steak "steak/2".
   if dish.has('/') { fail unexpected(dish, "a dish's name without a slash") }
   edit steps = @recipes.get_or_insert(dish, [])
@@ -70,7 +87,7 @@ fn Parser.add_step(edit self, dish: Str, name: Str, length: Str, after: [Str]) {
     Size(position else fail unexpected(need, "an earlier step of {dish}"))
   })
 
-  steps.push(Step { name, length: step_length(length), needs })
+  steps.push(Step { name, length: step_length(length), needs, station })
 }
 
 fn Parser.happening(self, words: [Str]) -> Happening {
@@ -140,6 +157,11 @@ fn step_length(word: Str) -> Length {
 fn cluster_size(word: Str) -> ClusterSize {
   if word.to_int() is some(count) and ClusterSize.of(count) is some(size) { return size }
   fail unexpected(word, "a number of servers from 1 to {most_servers}")
+}
+
+fn places(word: Str) -> Places {
+  if word.to_int() is some(number) and Places.of(number) is some(count) { return count }
+  fail unexpected(word, "a number of places from 1 to {most_places}")
 }
 
 fn fraction(word: Str) -> F64? { (try word.strip_suffix("%")?.to_float()) / 100.0 }

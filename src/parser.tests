@@ -63,10 +63,59 @@ test "a mistake is reported with its line" {
   expect complaint("loss nan%") == "1: expected a share from 0% to 100%, but found `nan%`"
 }
 
+test "a step can be on a station, with or without needs" {
+  text = """
+    station fryer 2
+    station after 1000
+    step fries on 1m on after
+    step fries fry 3m on fryer after on
+    step fries salt 1s after on fry
+    at 0s order 7 fries
+    """
+  fryer = Frozen.of(Station { name: "fryer", places: 2 })
+  oddly_named = Frozen.of(Station { name: "after", places: 1000 })
+  fries = Recipe {
+    name: "fries",
+    steps: [
+      Step { name: "on", length: 1m, station: oddly_named },
+      Step { name: "fry", length: 3m, needs: [0], station: fryer },
+      Step { name: "salt", length: 1s, needs: [0, 1] },
+    ],
+  }
+
+  expect parse(text).cues == [Cue { at: 0s, happening: :request("7", :order([fries])) }]
+}
+
+test "a repeated or unknown station is a mistake, and so is one in the wrong place" {
+  expect complaint("station a 1\nstation a 1")
+    == "2: expected a new name for this station, but found `a`"
+  expect complaint("station grill 2\nstep fries fry 3m on fryer\nstation fryer 2")
+    == "2: expected a station that's declared above, but found `fryer`"
+  expect complaint("station grill 1000\nstation oven 1\nstation fryer 0")
+    == "3: expected a number of places from 1 to 1000, but found `0`"
+  expect complaint("station fryer") == "1: expected station NAME N"
+  expect complaint("at 0s cancel 7\nstation a 1")
+    == "2: expected an `at` line, since those come last"
+  expect complaint("station s 1\nstep a b 1s {each("on", "on s s", "on s after")}")
+    == "2: expected step DISH NAME LENGTH [on STATION] [after NAME...]"
+  expect complaint("station s 1\nstep a b 1s\nstep a c 1s after b on s")
+    == "3: expected an earlier step of a, but found `on`"
+}
+
+test "a number of places is accepted just if it's from 1 to 1000" (drawn: i128) {
+  count = each(drawn, 1, 1000, 1001)
+  answer = complaint("\nstation fryer {count}")
+  if 1 <= count <= 1000 {
+    expect answer == "none"
+  } else {
+    expect answer.starts_with("2: ") and answer.contains("from 1 to 1000")
+  }
+}
+
 const openings: List<Text> = [
   "", "at", "at 1s", "at 1s order", "at 1s cancel", "at 1s crash", "at 1s crash s1 for",
   "at 1s skew", "at 1s skew s1", "at 1s drift leader", "step", "step a c", "step a c 1s after",
-  "servers", "delay", "loss",
+  "servers", "delay", "loss", "station", "step a c 1s on",
 ]
 
 const odd_words: List<Text> = [

@@ -6,8 +6,20 @@ pub const tick = 100ms
 
 pub type Length = Duration where it > 0s and it % tick == 0s
 
+pub const most_places = 1000
+
+pub type Places = Size where 1 <= it <= most_places
+
+// Each step carries its station with it, so that the log says all that a server needs to know.
+pub data Station { name: Text, places: Places }
+
 // `needs` holds the positions in the recipe of the steps that have to finish first.
-pub data Step { name: Text, length: Length, needs: List<Size> = [] }
+pub data Step {
+  name: Text,
+  length: Length,
+  needs: List<Size> = [],
+  station: Frozen<Station>? = none,
+}
 
 // A step can only need earlier ones, so no recipe has a cycle.
 pub data Recipe { name: Text, steps: List<Step> }
