@@ -1,5 +1,5 @@
 import ./prompts { Prompt }
-import ./requests { Action, Control, Recipe, Step }
+import ./requests { Action, Control, Recipe, Station, Step }
 
 const steak = Recipe {
   name: "steak",
@@ -220,6 +220,61 @@ test "a paused dish that's canceled no longer holds its table" {
   expect kitchen.told().ends_with("2 serve salad/2")
 }
 
+const fryer = Station { name: "fryer", places: 1 }
+const fries = Recipe { name: "fries", steps: [Step { name: "fry", length: 3s, station: fryer }] }
+
+test "a step waits for a place, and holds what would get ahead of it" {
+  var kitchen = Kitchen.new()
+  kitchen.ask(:order([fries, fries, salad]))
+  kitchen.wait(10)
+  expect kitchen.told() == """
+    0 ordered fries, fries/2, salad
+    0 fries: start fry
+    0 fries/2: wait fry for fryer
+    0 salad: hold toss
+    3 fries: finish fry
+    3 fries/2: start fry
+    4 salad: start toss
+    6 fries/2: finish fry
+    6 salad: finish toss
+    6 serve fries, fries/2, salad
+    """
+}
+
+test "a paused step keeps its place, and a dropped one frees it at once" {
+  var kitchen = Kitchen.new()
+  kitchen.ask(:order([fries, fries, fries]))
+  kitchen.wait(1)
+  kitchen.ask(:control(:pause, "fries"))
+  kitchen.ask(:control(:cancel, "fries/2"))
+  kitchen.wait(10)
+  kitchen.ask(:control(:cancel, "fries"))
+  expect kitchen.told().ends_with("""
+    1 fries/2: drop fry
+    11 canceled fries
+    11 fries: drop fry
+    11 fries/3: start fry
+    """)
+}
+
+test "a step that has waited isn't announced again, though it stops being due for a while" {
+  var kitchen = Kitchen.new()
+  kitchen.ask(:order([fries, fries]))
+  kitchen.ask(:order([steak]))
+  kitchen.wait(10)
+  expect kitchen.told().lines().filter(line => line.contains("fries/2:"))
+    == ["0 fries/2: wait fry for fryer", "4 fries/2: start fry", "7 fries/2: finish fry"]
+}
+
+test "a freed place goes to the oldest table, whichever has waited longest" {
+  var kitchen = Kitchen.new()
+  for table_name in ["1", "2", "3"] { kitchen.ask(:order([salad]), table_name) }
+  for table_name in ["3", "2", "1"] { kitchen.ask(:order([fries]), table_name) }
+  kitchen.wait(10)
+  served = kitchen.board.timeline.filter(prompt => prompt.news is :notice(:ready(_, _)))
+  expect served.map(prompt => "{prompt.at} {prompt.table_name()}") == ["3s 3", "6s 1", "9s 2"]
+}
+
 type Seconds = Int where 1 <= it <= 9
 
 // Bit n of `needs` says whether the step needs step n, if that's an earlier one.
@@ -303,7 +358,7 @@ test "whatever the staff ask, each step cooks for its length or is dropped" (
     :timer(id, change, task) = prompt.news else continue
     expect endings[id] == 0
     match change {
-      :held => {}
+      :held | :blocked => {}
       :started | :resumed => on_heat[id] -= prompt.at
       :paused => on_heat[id] += prompt.at
       :canceled => endings[id] += 1

@@ -11,7 +11,7 @@ pub type Judge {
   requests_made_at: List<Duration>,
   countdowns: Map<TimerId, Countdown> = Map(),
   latest_by_table: Map<Text, Timing> = Map(),
-  // How far agreed time was behind true time when each table last started or resumed a step.
+  // How far agreed time was behind true time at each table's last prompt that sets its pace.
   lag_by_table: Map<Text, Duration> = Map(),
 }
 
@@ -30,13 +30,13 @@ pub fn Judge.lateness(edit self, shown: Duration, prompt: Prompt) -> Duration {
   }
 
   @latest_by_table[prompt.table_name()] = timing
-  if prompt.news is :timer(_, :started | :resumed, _) {
-    @lag_by_table[prompt.table_name()] = shown - prompt.at
-  }
+  if sets_pace(prompt) { @lag_by_table[prompt.table_name()] = shown - prompt.at }
 
   @follow_timer(shown, prompt)
   shown - due
 }
+
+fn sets_pace(prompt: Prompt) -> Bool { prompt.news is :timer(_, :started | :resumed | :blocked, _) }
 
 fn Judge.due(self, prompt: Prompt) -> Duration {
   // An answer is due as soon as its request is made.
@@ -49,7 +49,7 @@ fn Judge.due(self, prompt: Prompt) -> Duration {
   previous = @latest_by_table.get(prompt.table_name()) else panic("a table begins with its order")
   if prompt.at == previous.agreed { return previous.due }
 
-  // That leaves a held step's start, which is paced by the steps that are running.
+  // That leaves what the table was waiting for, such as a held step's start.
   lag = @lag_by_table.get(prompt.table_name()) else panic("time only moves a running table")
   prompt.at + lag
 }
@@ -62,7 +62,7 @@ fn Judge.end_of(self, id: TimerId) -> Duration {
 fn Judge.follow_timer(edit self, shown: Duration, prompt: Prompt) {
   :timer(id, change, task) = prompt.news else return
   match change {
-    :held => {}
+    :held | :blocked => {}
     :started => @countdowns[id] = :ends_at(shown + task.length)
     :paused => @countdowns[id] = :left(@end_of(id) - shown)
     :resumed => {

@@ -42,6 +42,14 @@ test "a request that changes nothing doesn't hide a failover from the next start
   expect judge.lateness(60s, timer(40s, 1, :started)) == 20s
 }
 
+test "a start counts from its table's wait, so an earlier failover isn't charged to it" {
+  var judge = Judge.new([0s])
+  _ = judge.lateness(0s, answer(0s, 0))
+  _ = judge.lateness(0s, timer(0s, 0, :started))
+  expect judge.lateness(23s, timer(20s, 1, :blocked)) == 3s
+  expect judge.lateness(44s, timer(40s, 1, :started)) == 1s
+}
+
 test "a pause isn't lateness, even with an outage in it, and a fast clock is early" {
   var judge = Judge.new([0s, 20s, 500s])
   _ = judge.lateness(0s, answer(0s, 0))

@@ -150,3 +150,55 @@ test "a lone server goes by its own clock" with scenarios {
     }
   })
 }
+
+// Runs the scenario on one server, with no delays.
+fn expect_timeline(scenario: Str, stdout: Str) {
+  with_tool(() => {
+    expect run_command("-", input: "servers 1\ndelay 0ms 0ms\n{scenario}")
+      == CommandResult { stdout }
+  })
+}
+
+test "a table's third fries wait for the fryer" with scenarios {
+  expect_timeline(
+    """
+      station fryer 2
+      step fries cut 10s
+      step fries fry 30s on fryer after cut
+      step burger cook 50s
+      step burger plate 10s after cook
+      at 5s order 1 fries fries fries burger
+      """,
+    """
+      true time   agreed    late  table  event
+        0:01.18                          * s1 leads term 1, with its clock right
+        0:05.00  0:03.80   0.00s  1      ordered fries, fries/2, fries/3, burger
+        0:05.00  0:03.80   0.00s  1      fries: hold cut
+        0:05.00  0:03.80   0.00s  1      fries/2: hold cut
+        0:05.00  0:03.80   0.00s  1      fries/3: hold cut
+        0:05.00  0:03.80   0.00s  1      burger: start cook
+        0:24.98  0:23.80  -0.02s  1      fries: start cut
+        0:24.98  0:23.80  -0.02s  1      fries/2: start cut
+        0:24.98  0:23.80  -0.02s  1      fries/3: start cut
+        0:34.98  0:33.80   0.00s  1      fries: finish cut
+        0:34.98  0:33.80   0.00s  1      fries/2: finish cut
+        0:34.98  0:33.80   0.00s  1      fries/3: finish cut
+        0:34.98  0:33.80   0.00s  1      fries: start fry
+        0:34.98  0:33.80   0.00s  1      fries/2: start fry
+        0:34.98  0:33.80   0.00s  1      fries/3: wait fry for fryer
+        0:54.98  0:53.80  -0.02s  1      burger: finish cook
+        0:54.98  0:53.80  -0.02s  1      burger: hold plate
+        1:04.98  1:03.80   0.00s  1      fries: finish fry
+        1:04.98  1:03.80   0.00s  1      fries/2: finish fry
+        1:04.98  1:03.80   0.00s  1      fries/3: start fry
+        1:24.98  1:23.80   0.00s  1      burger: start plate
+        1:34.98  1:33.80   0.00s  1      fries/3: finish fry
+        1:34.98  1:33.80   0.00s  1      burger: finish plate
+        1:34.98  1:33.80   0.00s  1      serve fries, fries/2, fries/3, burger
+
+      23 prompts, late by 0.00s at the median, from -0.02s to 0.00s.
+      Ended at 1:34.98, with agreed time at 1:33.80.
+
+      """,
+  )
+}

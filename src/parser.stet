@@ -15,7 +15,7 @@ type Mistake { message: Text }
 
 type Parser {
   scenario: Scenario = Scenario {},
-  stations: Map<Text, Frozen<Station>> = Map(),
+  stations: Map<Text, Station> = Map(),
   recipes: Map<Text, List<Step>> = Map(),
   total_skew: Duration = 0s,
 }
@@ -68,10 +68,10 @@ fn Parser.set_delay(edit self, shortest_delay: Duration, longest_delay: Duration
 
 fn Parser.add_station(edit self, name: Str, count: Str) {
   if @stations.has(name) { fail unexpected(name, "a new name for this station") }
-  @stations[name] = Frozen.of(Station { name, places: places(count) })
+  @stations[name] = Station { name, places: places(count) }
 }
 
-fn Parser.station(self, name: Str) -> Frozen<Station> {
+fn Parser.station(self, name: Str) -> Station {
   @stations.get(name) else fail unexpected(name, "a station that's declared above")
 }
 

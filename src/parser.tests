@@ -72,8 +72,8 @@ test "a step can be on a station, with or without needs" {
     step fries salt 1s after on fry
     at 0s order 7 fries
     """
-  fryer = Frozen.of(Station { name: "fryer", places: 2 })
-  oddly_named = Frozen.of(Station { name: "after", places: 1000 })
+  fryer = Station { name: "fryer", places: 2 }
+  oddly_named = Station { name: "after", places: 1000 }
   fries = Recipe {
     name: "fries",
     steps: [

@@ -1,13 +1,19 @@
 // What the kitchen tells its cooks.
-import ./requests { Control, Request }
+import ./requests { Control, Request, Station }
 
 // Timers are numbered from 0, in the order in which their steps were ordered.
 pub type TimerId = Size
 
 // One step of one dish, as a cook knows it.
-pub data Task { table_name: Text, dish: Text, step: Text, length: Duration }
+pub data Task {
+  table_name: Text,
+  dish: Text,
+  step: Text,
+  length: Duration,
+  station: Station? = none,
+}
 
-pub type Change = held | started | paused | resumed | expired | canceled
+pub type Change = held | blocked | started | paused | resumed | expired | canceled
 
 pub table Refusal | reason: Str {
   no_open_order   | "the table has no open order"
@@ -44,6 +50,8 @@ pub fn Prompt.answers(self) -> Size? {
 // Returns the words that the cooks see.
 pub fn Prompt.wording(self) -> Text {
   match @news {
+    :timer(_, :blocked, task) if task.station is some(station) =>
+      "{task.dish}: {verb(:blocked)} {task.step} for {station.name}"
     :timer(_, change, task) => "{task.dish}: {verb(change)} {task.step}"
     :notice(:accepted(request, dishes)) => match request.action {
       :order(_) => "ordered {dishes.join(", ")}"
@@ -57,6 +65,7 @@ pub fn Prompt.wording(self) -> Text {
 
 table verb(change: Change) -> Str {
   :held     => "hold"
+  :blocked  => "wait"
   :started  => "start"
   :paused   => "pause"
   :resumed  => "resume"

@@ -14,12 +14,7 @@ pub type Places = Size where 1 <= it <= most_places
 pub data Station { name: Text, places: Places }
 
 // `needs` holds the positions in the recipe of the steps that have to finish first.
-pub data Step {
-  name: Text,
-  length: Length,
-  needs: List<Size> = [],
-  station: Frozen<Station>? = none,
-}
+pub data Step { name: Text, length: Length, needs: List<Size> = [], station: Station? = none }
 
 // A step can only need earlier ones, so no recipe has a cycle.
 pub data Recipe { name: Text, steps: List<Step> }

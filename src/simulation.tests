@@ -125,7 +125,7 @@ fn check_as_a_cook(history: History) {
     }
 
     match change {
-      :held => {}
+      :held | :blocked => {}
       :started | :resumed => on_heat.get_or_insert(id, 0s) -= at
       :paused => on_heat.get_or_insert(id, 0s) += at
       :canceled => ended.add(id)

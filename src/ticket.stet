@@ -161,7 +161,14 @@ pub fn Ticket.add(edit self, edit board: Board, recipe: Recipe) -> Text {
     }
 
     step = recipe.steps[i]
-    task = Task { table_name: @table_name, dish: name, step: step.name, length: step.length }
+    task = Task {
+      table_name: @table_name,
+      dish: name,
+      step: step.name,
+      length: step.length,
+      station: step.station,
+    }
+
     board.add(task, step.needs.map(need => first_id + need))
     stages.push(Stage { id: first_id + i, following })
   }

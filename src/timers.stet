@@ -2,9 +2,11 @@
 //
 // Only this module can change those, so its claims hold whatever a scheduler asks of it.
 import ./prompts { Change, Notice, Prompt, Task, TimerId }
+import ./requests { Station }
 
-// A waiting timer becomes held when the steps it needs are done, but it's too early to start.
-pub type Phase = waiting | held | running | expired | canceled
+// A waiting timer becomes held when the steps it needs are done, but it's too early to start. It's
+// blocked from when it's first due and finds its station full, until it starts.
+pub type Phase = waiting | held | blocked | running | expired | canceled
 
 pub data Timer {
   task: Task,
@@ -14,7 +16,7 @@ pub data Timer {
   is_paused: Bool = false,
 }
 
-pub fn Timer.is_unstarted(self) -> Bool { @phase is :waiting | :held }
+pub fn Timer.is_unstarted(self) -> Bool { @phase is :waiting | :held | :blocked }
 pub fn Timer.is_over(self) -> Bool { @phase is :expired | :canceled }
 
 spec fn tells(prompt: Prompt, id: Int, change: Change) -> Bool {
@@ -94,6 +96,7 @@ pub type Board {
   pub readonly timers: List<Timer> = [],
   pub readonly timeline: List<Prompt> = [],
   running: List<TimerId> = [],  // This saves each tick from visiting the whole day's timers.
+  pub readonly places_taken: Map<Station, Int> = Map(),
 }
   claim every method { @now >= old @now and extends(@timeline, old @timeline) }
   claim is_in_order(@timeline, @now)
@@ -163,10 +166,23 @@ pub fn Board.can_start(self, id: TimerId) -> Bool {
     and timer.needs.all(need => @timers[need].phase is :expired)
 }
 
+// If the step's station is full, this tells the cooks instead, once, that it has to wait.
 pub fn Board.start(edit self, id: TimerId) {
   require @can_start(id)
   claim @now == old @now
   claim @timers == (old @timers).with_item_at(id, Timer { ..(old @timers)[id], phase: :running })
+
+  if @timers[id].task.station is some(station) {
+    taken = @places_taken.get(station) else 0
+    if taken == station.places {
+      if @timers[id].phase is :blocked { return }
+      @timers[id].phase = :blocked
+      @timeline.push(Prompt { at: @now, news: :timer(id, :blocked, @timers[id].task) })
+      return
+    }
+
+    @places_taken[station] = taken + 1
+  }
 
   @timers[id].phase = :running
   @running.push(id)
@@ -208,6 +224,7 @@ pub fn Board.cancel(edit self, id: TimerId) {
   claim @timers[id].phase == if (old @timers)[id].phase is :expired { :expired } else { :canceled }
 
   if @timers[id].is_over() { return }
+  if @timers[id].phase is :running { free_place(edit @places_taken, @timers[id].task) }
   @timers[id].phase = :canceled
   @running.retain(other => other != id)
   @timeline.push(Prompt { at: @now, news: :timer(id, :canceled, @timers[id].task) })
@@ -235,11 +252,16 @@ pub fn Board.advance(edit self, elapsed: Duration) {
     timer.left -= elapsed
     if timer.left <= 0s {
       timer.phase = :expired
+      free_place(edit @places_taken, timer.task)
       @timeline.push(Prompt { at: @now, news: :timer(id, :expired, timer.task) })
     }
   }
 
   @running.retain(id => @timers[id].phase is :running)
+}
+
+fn free_place(edit places_taken: Map<Station, Int>, task: Task) {
+  if task.station is some(station) { places_taken.get_or_insert(station, 0) -= 1 }
 }
 
 pub spec fn after(timer: Timer, elapsed: Duration) -> Timer {
