@@ -394,3 +394,56 @@ pub fn Ticket.schedule(self, edit board: Board) {
     }
   }
 }
+
+// Returns how long `schedule` is sure to have nothing new to do, unless another table frees a
+// place. It's none if no timer is counting down.
+pub fn Ticket.time_to_next_change(self, board: Board) -> Duration? {
+  var soonest: Duration? = none, pace = 0s
+  for dish in @dishes {
+    for stage in dish.stages {
+      timer = board.timers[stage.id]
+      if timer.phase is not :running or timer.is_paused { continue }
+      soonest = min(soonest else timer.left, timer.left)
+      pace = max(pace, stage.lead(board))
+    }
+  }
+
+  // A step may come due when those that are running have caught up with it.
+  var wait = try soonest
+  for dish in @dishes {
+    for stage in dish.stages {
+      lead = stage.lead(board)
+      if board.timers[stage.id].is_unstarted() and lead < pace { wait = min(wait, pace - lead) }
+    }
+  }
+
+  wait
+}
+
+// Orders what's left of the table on another board, with the same steps running and paused.
+pub fn Ticket.copy_rest(self, board: Board, edit other: Board) -> Ticket {
+  var rest = Ticket.new(@table_name)
+  for dish in @dishes {
+    ids = dish.stages.map(stage => stage.id).filter(id => not board.timers[id].is_over())
+    if ids.is_empty() { continue }
+    first = other.timers.size
+    steps = ids.map(id => rest_of_step(board.timers[id], ids))
+    _ = rest.add(edit other, Recipe { name: dish.recipe_name, steps })
+    for i, id in ids {
+      if board.timers[id].phase is :running { other.start(first + i) }
+      other.set_paused(first + i, board.timers[id].is_paused)
+    }
+  }
+
+  rest
+}
+
+// `unfinished` holds the timers of the dish that aren't over.
+fn rest_of_step(timer: Timer, unfinished: [TimerId]) -> Step {
+  Step {
+    name: timer.task.step,
+    length: timer.left.round_up(tick),
+    needs: timer.needs.filter_map(need => unfinished.find(need).map(at => Size(at))),
+    station: timer.task.station,
+  }
+}
