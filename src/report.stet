@@ -5,6 +5,7 @@ import unicode
 import ./history { History, Incident }
 import ./lateness { Judge }
 import ./scenario { Fault, server_name }
+import ./times { clock_face, to_hundredths }
 
 pub fn write(history: History) -> Text {
   var judge = Judge.new(history.requests_made_at), latenesses = List<Duration>()
@@ -95,27 +96,10 @@ fn unserved_tables(history: History) -> List<Text> {
   open.keys().sorted()
 }
 
-fn to_hundredths(length: Duration) -> Duration { (length + 5ms).round_down(10ms) }
-
-// Formats a time as minutes, seconds and hundredths, with the hours before them if there are any.
-fn clock_face(exact: Duration) -> Text {
-  at = to_hundredths(exact)
-  seconds = at.seconds()
-  minutes = if at < 1h {
-    "{seconds / 60}"
-  } else {
-    "{seconds / 3600}:{(seconds / 60 % 60).zero_pad(2)}"
-  }
-
-  "{minutes}:{(seconds % 60).zero_pad(2)}.{(at.ms() / 10 % 100).zero_pad(2)}"
-}
-
 fn signed(late: Duration) -> Text {
   hundredths = to_hundredths(late.abs()) / 10ms
   sign = if hundredths == 0 { "" } else if late < 0s { "-" } else { "+" }
   "{sign}{hundredths / 100}.{(hundredths % 100).zero_pad(2)}s"
 }
 
-expect clock_face(0s) == "0:00.00" and clock_face(59m + 59999ms) == "1:00:00.00"
-expect clock_face(25h + 61050ms) == "25:01:01.05"
 expect signed(1995ms) == "+2.00s" and signed(-50ms) == "-0.05s" and signed(-4ms) == "0.00s"
