@@ -2,6 +2,7 @@
 part kitchen_rules
 
 import ./prompts { Refusal }
+import ./queue { Queue }
 import ./requests { Recipe, Request, horizon, slowest, tick }
 import ./ticket { Ticket, are_steps_of, controlled, dish_is_unfinished, is_scheduled, leaves_alone }
 import ./timers { Board, Timer, extends, keeps_steps }
@@ -13,7 +14,8 @@ pub type Command = elapse(Elapsed) | request(Frozen<Request>)
 
 pub type Kitchen {
   pub readonly board: Board = Board.new(),
-  open_tickets: Map<Text, Ticket> = Map(),
+  open_tickets: Map<Text, Ticket> = Map(),  // The oldest comes first.
+  queue: Queue = Queue.new(),
   pub readonly next_request: Size = 0,
 }
   claim every name, open in @open_tickets { open.table_name == name and open.is_on(@board.timers) }
@@ -94,10 +96,12 @@ pub fn Kitchen.apply(edit self, command: Command) uses nothing {
       if request.number != @next_request { return }
       @carry_out(request) catch refusal { @board.announce(:refused(request, refusal)) }
       @next_request += 1
+      @queue.look_ahead(@open_tickets, @board)
     }
   }
 
-  @schedule()
+  @queue.release(@board.now)
+  @schedule(is_after_request: command is :request(_))
 }
 
 // `apply` in the form that claims can call. To a proof, it's none if that call wouldn't return.
@@ -159,6 +163,12 @@ fn Kitchen.carry_out(edit self, request: Frozen<Request>) {
 
   match request.action {
     :order(recipes) => {
+      // A table that needs no places has nothing to queue for.
+      is_opening = not @open_tickets.has(request.table_name)
+      if is_opening and recipes.any(recipe => recipe.uses_station()) {
+        @queue.join(request.table_name, @board.now)
+      }
+
       var dishes = List<Text>()
       for d, recipe in recipes {
         spec first = old @board.timers.size
@@ -223,7 +233,7 @@ fn Kitchen.add_dish(edit self, table_name: Text, recipe: Recipe) -> Text {
   open.add(edit @board, recipe)
 }
 
-fn Kitchen.schedule(edit self) {
+fn Kitchen.schedule(edit self, is_after_request: Bool) {
   spec earlier = old @board.timers
   claim @board.now == old @board.now and extends(@board.timeline, old @board.timeline)
   claim @next_request == old @next_request and @board.timers.size == earlier.size
@@ -254,7 +264,13 @@ fn Kitchen.schedule(edit self) {
     }
 
     spec before = @board.timers
-    open.schedule(edit @board)
+    if not @queue.has(open.table_name) {
+      open.schedule(edit @board)
+    } else if is_after_request {
+      @queue.announce(open.table_name, edit @board)
+      open.hold(edit @board)
+    }
+
     prove every name, other in @open_tickets {
       if name != open.table_name {
         other.time_left(@board.timers) == other.time_left(before)

@@ -36,7 +36,9 @@ pub fn Judge.lateness(edit self, shown: Duration, prompt: Prompt) -> Duration {
   shown - due
 }
 
-fn sets_pace(prompt: Prompt) -> Bool { prompt.news is :timer(_, :started | :resumed | :blocked, _) }
+fn sets_pace(prompt: Prompt) -> Bool {
+  prompt.news is :timer(_, :started | :resumed | :blocked, _) | :notice(:queued(_, _))
+}
 
 fn Judge.due(self, prompt: Prompt) -> Duration {
   // An answer is due as soon as its request is made.
@@ -50,7 +52,7 @@ fn Judge.due(self, prompt: Prompt) -> Duration {
   if prompt.at == previous.agreed { return previous.due }
 
   // That leaves what the table was waiting for, such as a held step's start.
-  lag = @lag_by_table.get(prompt.table_name()) else panic("time only moves a running table")
+  lag = @lag_by_table.get(prompt.table_name()) else panic("an order starts or is queued")
   prompt.at + lag
 }
 

@@ -1,5 +1,6 @@
 // What the kitchen tells its cooks.
 import ./requests { Control, Request, Station }
+import ./times { clock_face }
 
 // Timers are numbered from 0, in the order in which their steps were ordered.
 pub type TimerId = Size
@@ -24,7 +25,8 @@ pub table Refusal | reason: Str {
 pub type Notice =
   | accepted(Frozen<Request>, dishes: List<Text>)
   | refused(Frozen<Request>, Refusal)
-  | ready(table_name: Text, dishes: List<Text>)  // It has no dishes if all were canceled.
+  | queued(table_name: Text, begins_in: Duration?)  // It has no time if it waits on a pause.
+  | ready(table_name: Text, dishes: List<Text>)     // It has no dishes if all were canceled.
 
 pub type News = timer(TimerId, Change, Task) | notice(Notice)
 
@@ -35,7 +37,7 @@ pub fn Prompt.table_name(self) -> Str {
   match @news {
     :timer(_, _, task) => task.table_name
     :notice(:accepted(request, _)) | :notice(:refused(request, _)) => request.table_name
-    :notice(:ready(table_name, _)) => table_name
+    :notice(:queued(table_name, _)) | :notice(:ready(table_name, _)) => table_name
   }
 }
 
@@ -43,7 +45,7 @@ pub fn Prompt.table_name(self) -> Str {
 pub fn Prompt.answers(self) -> Size? {
   match @news {
     :notice(:accepted(request, _)) | :notice(:refused(request, _)) => request.number
-    :notice(:ready(_, _)) | :timer(_, _, _) => none
+    :notice(:queued(_, _)) | :notice(:ready(_, _)) | :timer(_, _, _) => none
   }
 }
 
@@ -58,6 +60,8 @@ pub fn Prompt.wording(self) -> Text {
       :control(control, _) => "{past_tense(control)} {dishes.join(", ")}"
     }
     :notice(:refused(request, refusal)) => "can't {request.wording()}: {refusal.reason}"
+    :notice(:queued(_, some(wait))) => "queued: begins in {clock_face(wait)}"
+    :notice(:queued(_, none)) => "queued: waits on a pause"
     :notice(:ready(_, [])) => "nothing to serve"
     :notice(:ready(_, dishes)) => "serve {dishes.join(", ")}"
   }

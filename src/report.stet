@@ -89,7 +89,7 @@ fn unserved_tables(history: History) -> List<Text> {
     match prompt.news {
       :notice(:accepted(request, _)) => open.add(request.table_name)
       :notice(:ready(table_name, _)) => open.swap_remove(table_name)
-      :notice(:refused(_, _)) | :timer(_, _, _) => {}
+      :notice(:refused(_, _)) | :notice(:queued(_, _)) | :timer(_, _, _) => {}
     }
   }
 

@@ -23,6 +23,8 @@ pub data Recipe { name: Text, steps: List<Step> }
       every need in step.needs { need < i }
     }
 
+pub fn Recipe.uses_station(self) -> Bool { @steps.any(step => step.station is not none) }
+
 // Durations stop growing at about 36,000 years, so claims that add them up stop well short of that.
 pub const horizon = 1000 * 365 * 24h
 

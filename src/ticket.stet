@@ -314,6 +314,13 @@ fn Ticket.has_paused_step(self, board: Board, lead: Duration) -> Bool {
   }))
 }
 
+pub fn Ticket.has_paused_dish(self, board: Board) -> Bool {
+  @dishes.any(dish => dish.stages.any(stage => {
+    timer = board.timers[stage.id]
+    timer.is_paused and not timer.is_over()
+  }))
+}
+
 pub fn Ticket.is_over(self, board: Board) -> Bool {
   claim if @is_on(board.timers) {
     result == every id, timer in board.timers { not @has(id) or timer.is_over() }
@@ -391,6 +398,15 @@ pub fn Ticket.schedule(self, edit board: Board) {
       if not board.can_start(stage.id) { continue }
       is_due = stage.lead(board) == longest and not is_stalled
       if is_due { board.start(stage.id) } else { board.hold(stage.id) }
+    }
+  }
+}
+
+// Holds the steps that a queued table would otherwise begin with.
+pub fn Ticket.hold(self, edit board: Board) {
+  for dish in @dishes {
+    for stage in dish.stages {
+      if board.can_start(stage.id) { board.hold(stage.id) }
     }
   }
 }

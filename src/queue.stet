@@ -1,0 +1,57 @@
+// The tables that haven't begun, and when each of them will.
+//
+// Bookings only change at a request. Between requests the kitchen does just what was forecast, as
+// no booking takes a place that a table which has begun, or an earlier booking, is going to want.
+import ./forecast { Forecast }
+import ./load { Load }
+import ./ticket { Ticket }
+import ./timers { Board }
+
+// `begins` is an agreed time, or none if the table waits on a pause.
+data Booking { begins: Duration?, was_changed: Bool = false }
+
+pub type Queue { bookings: Map<Text, Booking> = Map() }
+
+pub fn Queue.new() -> Queue { Queue {} }
+pub fn Queue.has(self, table_name: Text) -> Bool { @bookings.has(table_name) }
+
+// The table expects to begin at once, until the queue looks ahead.
+pub fn Queue.join(edit self, table_name: Text, now: Duration) {
+  @bookings[table_name] = Booking { begins: now }
+}
+
+// Lets out the tables whose time has come.
+pub fn Queue.release(edit self, now: Duration) {
+  @bookings.retain((_, booking) => not (booking.begins is some(time) and time <= now))
+}
+
+// Books every queued table afresh. The tickets are in order of age, oldest first.
+pub fn Queue.look_ahead(edit self, tickets: Map<Text, Ticket>, board: Board) {
+  if @bookings.is_empty() { return }
+  var begun = Forecast.new()
+  for name, open in tickets {
+    if not @has(name) { begun.add(open, board) }
+  }
+
+  var load = begun.run()
+  for name, open in tickets {
+    edit booking = @bookings.get(name) else continue
+    wait = if open.has_paused_dish(board) { none } else { load.book(plan(open, board)) }
+    begins = wait.map(time => board.now + time)
+    booking = Booking { begins, was_changed: begins != booking.begins }
+  }
+}
+
+// How the table would cook if it were alone in the kitchen.
+fn plan(open: Ticket, board: Board) -> Load {
+  var alone = Forecast.new()
+  alone.add(open, board)
+  alone.run()
+}
+
+// Tells the cooks of the table's booking, if the last look ahead changed it.
+pub fn Queue.announce(self, table_name: Text, edit board: Board) {
+  if @bookings.get(table_name) is some(booking) and booking.was_changed {
+    board.announce(:queued(table_name, booking.begins.map(time => time - board.now)))
+  }
+}
