@@ -50,6 +50,14 @@ test "a start counts from its table's wait, so an earlier failover isn't charged
   expect judge.lateness(44s, timer(40s, 1, :started)) == 1s
 }
 
+test "a table's first start counts from its latest booking" {
+  var judge = Judge.new([0s])
+  _ = judge.lateness(0s, answer(0s, 0))
+  expect judge.lateness(0s, Prompt { at: 0s, news: :notice(:queued("7", none)) }) == 0s
+  expect judge.lateness(23s, Prompt { at: 20s, news: :notice(:queued("7", 20s)) }) == 3s
+  expect judge.lateness(44s, timer(40s, 0, :started)) == 1s
+}
+
 test "a pause isn't lateness, even with an outage in it, and a fast clock is early" {
   var judge = Judge.new([0s, 20s, 500s])
   _ = judge.lateness(0s, answer(0s, 0))

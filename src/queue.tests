@@ -1,0 +1,78 @@
+// These tests drive the queue through a kitchen, a second at a time.
+import ./kitchen { Kitchen }
+import ./requests { Action, Control, Recipe, Request, Station, Step }
+
+const fryer = Station { name: "fryer", places: 1 }
+const grill = Station { name: "grill", places: 2 }
+const fries = Recipe { name: "fries", steps: [Step { name: "fry", length: 3s, station: fryer }] }
+const salad = Recipe { name: "salad", steps: [Step { name: "toss", length: 2s }] }
+
+fn Kitchen.ask(edit self, table_name: Str, take action: Action) {
+  @apply(:request(Frozen.of(Request { number: @next_request, table_name, action })))
+}
+
+fn Kitchen.wait(edit self, seconds: Int) {
+  for _ in 0..seconds { @apply(:elapse(1s)) }
+}
+
+fn Kitchen.told(self, table_name: Str) -> Text {
+  @board.timeline
+    .filter(prompt => prompt.table_name() == table_name)
+    .map(prompt => "{prompt.at.seconds()} {prompt.wording()}")
+    .join("\n")
+}
+
+// Table 1 has the fryer for 3s, and table 2 is queued for it.
+fn busy_kitchen() -> Kitchen {
+  var kitchen = Kitchen.new()
+  kitchen.ask("1", :order([fries]))
+  kitchen.ask("2", :order([fries, salad]))
+  kitchen
+}
+
+test "a queued table begins at once when the dish that needed a place is canceled, paused or not" {
+  var kitchen = busy_kitchen()
+  if each(false, true) { kitchen.ask("2", :control(:pause, "fries")) }
+  kitchen.ask("2", :control(:cancel, "fries"))
+  expect kitchen.told("2").ends_with("0 fries: drop fry\n0 salad: start toss")
+}
+
+test "a queued table that's canceled while paused leaves the queue, and can order again" {
+  var kitchen = busy_kitchen()
+  kitchen.ask("2", :control(:pause, none))
+  kitchen.ask("2", :control(:cancel, none))
+  kitchen.ask("2", :order([salad]))
+  expect kitchen.told("2").ends_with("0 nothing to serve\n0 ordered salad\n0 salad: start toss")
+}
+
+test "a table has still begun when the only step that it started is dropped" {
+  var kitchen = Kitchen.new()
+  kitchen.ask("1", :order([fries]))
+  kitchen.ask("2", :order([salad]))
+  kitchen.ask("2", :order([fries]))
+  kitchen.ask("2", :control(:cancel, "salad"))
+  kitchen.wait(3)
+  expect kitchen.told("2").ends_with(
+    "0 fries: wait fry for fryer\n0 canceled salad\n0 salad: drop toss\n3 fries: start fry"
+  )
+}
+
+test "waiting on a pause is announced once, though the reason changes" {
+  var kitchen = busy_kitchen()
+  kitchen.ask("1", :control(:pause, none))
+  kitchen.ask("2", :control(:pause, none))
+  kitchen.ask("1", :control(:resume, none))
+  kitchen.ask("3", :control(:cancel, none))
+  kitchen.wait(1)
+  kitchen.ask("2", :control(:resume, none))
+  expect kitchen.told("2").lines().filter(line => line.contains("queued"))
+    == ["0 queued: begins in 0:03.00", "0 queued: waits on a pause", "1 queued: begins in 0:02.00"]
+}
+
+test "a request that comes part of the way through a tick is looked ahead from" {
+  var kitchen = busy_kitchen()
+  kitchen.apply(:elapse(1ms))
+  kitchen.ask("3", :order([fries]))
+  kitchen.wait(10)
+  expect kitchen.told("3").ends_with("9 serve fries")
+}
