@@ -1,6 +1,9 @@
 // These tests drive the queue through a kitchen, a second at a time.
+import random
 import ./kitchen { Kitchen }
+import ./queue_model { Model }
 import ./requests { Action, Control, Recipe, Request, Station, Step }
+import ./prompts { Prompt }
 
 const fryer = Station { name: "fryer", places: 1 }
 const grill = Station { name: "grill", places: 2 }
@@ -75,4 +78,50 @@ test "a request that comes part of the way through a tick is looked ahead from" 
   kitchen.ask("3", :order([fries]))
   kitchen.wait(10)
   expect kitchen.told("3").ends_with("9 serve fries")
+}
+
+// Each dish has up to three steps, which may need each other, and most of which need a place.
+fn random_menu(edit rng: random.Rng) -> List<Recipe> {
+  stations: List<Station?> = [fryer, grill, grill, none]
+  List.filled_by(3, d => {
+    steps = List.filled_by(rng.between(1, 3), i => Step {
+      name: "step{i}",
+      length: rng.between(1, 4) * 1s,
+      needs: List.filled_by(i, n => Size(n)).filter(_ => rng.chance(0.6)),
+      station: stations[rng.below(4)],
+    })
+
+    Recipe { name: "dish{d}", steps }
+  })
+}
+
+// Half of them are orders.
+fn random_action(edit rng: random.Rng, menu: [Recipe]) -> Action {
+  if rng.chance(0.5) {
+    return :order(List.filled_by(rng.between(1, 2), _ => menu[rng.below(3)]))
+  }
+
+  dish: Text? = if rng.chance(0.5) { menu[rng.below(3)].name } else { none }
+  :control(Control.all[rng.below(3)], dish)
+}
+
+fn is_scheduling(prompt: Prompt) -> Bool {
+  prompt.news is :timer(_, :started | :held | :blocked, _) | :notice(:queued(_, _))
+}
+
+test "whatever the staff ask, the starts, holds, waits and bookings are the model's" (seed: u64) {
+  var rng = random.new(seed), kitchen = Kitchen.new(), model = Model.new()
+  menu = random_menu(edit rng)
+  for request in 0..=20 {
+    table_name = "{rng.below(6)}"
+    action = random_action(edit rng, menu)
+    kitchen.ask(table_name, action)
+    model.ask(table_name, action)
+    seconds = if request == 20 { 60 } else { rng.below(3) }
+    kitchen.wait(seconds)
+    for _ in 0..seconds { model.pass_second() }
+  }
+
+  expect model.told == kitchen.board.timeline.filter(is_scheduling)
+    .map(prompt => "{prompt.at.seconds()} {prompt.table_name()} {prompt.wording()}")
 }
