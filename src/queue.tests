@@ -1,9 +1,9 @@
 // These tests drive the queue through a kitchen, a second at a time.
 import random
 import ./kitchen { Kitchen }
+import ./prompts { Prompt }
 import ./queue_model { Model }
 import ./requests { Action, Control, Recipe, Request, Station, Step }
-import ./prompts { Prompt }
 
 const fryer = Station { name: "fryer", places: 1 }
 const grill = Station { name: "grill", places: 2 }
@@ -124,4 +124,54 @@ test "whatever the staff ask, the starts, holds, waits and bookings are the mode
 
   expect model.told == kitchen.board.timeline.filter(is_scheduling)
     .map(prompt => "{prompt.at.seconds()} {prompt.table_name()} {prompt.wording()}")
+}
+
+fn Kitchen.has_begun(self, table_name: Str) -> Bool {
+  @board.timeline.any(prompt => {
+    prompt.table_name() == table_name and prompt.news is :timer(_, :started, _)
+  })
+}
+
+// Returns the table's starts, waits and finishes, timed from the first of them.
+fn Kitchen.cooking(self, table_name: Str) -> List<Text> {
+  prompts = @board.timeline.filter(prompt => {
+    prompt.table_name() == table_name
+      and prompt.news is :timer(_, :started | :blocked | :expired, _)
+  })
+
+  prompts.map(prompt => "{prompt.at - prompts[0].at} {prompt.wording()}")
+}
+
+test "while begun tables are left alone, each cooks as it would in an empty kitchen" (seed: u64) {
+  var rng = random.new(seed), kitchen = Kitchen.new(), asked = Map<Text, List<Action>>()
+  menu = random_menu(edit rng)
+  for _ in 0..30 {
+    table_name = "{rng.below(10)}"
+    if kitchen.has_begun(table_name) { continue }
+    action = random_action(edit rng, menu)
+    kitchen.ask(table_name, action)
+    asked.get_or_insert(table_name, []).push(action)
+    kitchen.wait(rng.below(2))
+  }
+
+  for table_name, _ in asked { kitchen.ask(table_name, :control(:resume, none)) }
+  while kitchen.board.is_counting_down() { kitchen.wait(1) }
+  expect kitchen.board.timers.all(timer => timer.is_over())
+
+  // Here a pause keeps every place from the table until it has made the same requests.
+  for table_name, actions in asked {
+    var alone = Kitchen.new()
+    blockers = [fryer, grill, grill].map(station => Recipe {
+      name: "blocker",
+      steps: [Step { name: "block", length: 1s, station }],
+    })
+
+    alone.ask("blockers", :order(blockers))
+    alone.ask("blockers", :control(:pause, none))
+    for action in actions { alone.ask(table_name, action) }
+    alone.ask(table_name, :control(:resume, none))
+    alone.ask("blockers", :control(:cancel, none))
+    while alone.board.is_counting_down() { alone.wait(1) }
+    expect kitchen.cooking(table_name) == alone.cooking(table_name)
+  }
 }

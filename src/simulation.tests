@@ -1,5 +1,6 @@
 import ./parser
 import ./prompts { Prompt }
+import ./report
 import ./requests { Control }
 
 const menu = """
@@ -158,6 +159,50 @@ test "under chaos, servers agree, every request is answered, and no step is cut 
   answers = shown(history).filter_map(((_, prompt)) => prompt.answers())
   expect answers == List.filled_by(wishes.size + 4, number => Size(number))
   check_as_a_cook(history)
+}
+
+const menu_with_stations = """
+  station grill 2
+  station counter 1
+  step steak sear 8s on grill
+  step steak sauce 3s on counter
+  step steak rest 6s after sear sauce
+  step salad toss 4s on counter
+  """
+
+// A cook who follows the screen is never told to start a step where there's no room for it.
+fn check_places(history: History) {
+  places = Map.of_pairs([("sear", "grill"), ("sauce", "counter"), ("toss", "counter")])
+  var cooking = Map<Int, Text>()
+  for (_, prompt) in shown(history) {
+    :timer(id, change, task) = prompt.news else continue
+    station = places.get(task.step) else continue
+    is_full = cooking.count((_, other) => other == station)
+      == if station == "grill" { 2 } else { 1 }
+    match change {
+      :started => {
+        expect not is_full
+        cooking[id] = station
+      }
+      :blocked => expect is_full
+      :expired | :canceled => { _ = cooking.swap_remove(id) }
+      :held | :paused | :resumed => {}
+    }
+  }
+}
+
+test "under chaos, no station is overfilled, and every table is served in the end" (
+  wishes: Wishes,
+  servers: Servers,
+  loss: Loss,
+  seed: u64,
+) {
+  more = "at 6s order 3 salad steak\nat 7s order 4 salad"
+  text = "{menu_with_stations}\nservers {servers}\nloss {loss}%\n{service(wishes)}{more}"
+  history = run(parser.parse(text), seed, 3s)
+  expect history.ending is :finished and not report.write(history).contains("wasn't served")
+  check_as_a_cook(history)
+  check_places(history)
 }
 
 test "a lone server that's cut off still prompts on time" {
