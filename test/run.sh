@@ -22,3 +22,8 @@ code=0
 printf '\377' | "$PROGRAM" - 2> err || code=$?
 [ "$code" = 2 ]
 grep -q "isn't UTF-8" err
+
+"$PROGRAM" "$scenarios/stations.txt" > stations
+[ "$(grep -c '  serve ' stations)" = 4 ]
+[ "$(grep -c 'queued: begins in' stations)" = 2 ]
+[ "$(grep -c 'wait fry for fryer' stations)" = 1 ]
