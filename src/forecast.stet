@@ -4,10 +4,14 @@ import ./load { Load }
 import ./ticket { Ticket }
 import ./timers { Board }
 
-pub type Forecast { board: Board = Board.new(), tickets: List<Ticket> = [] }
+pub type Forecast { board: Board, tickets: List<Ticket> = [] }
   claim every open in @tickets { open.is_on(@board.timers) }
 
-pub fn Forecast.new() -> Forecast { Forecast {} }
+pub fn Forecast.new(now: Duration) -> Forecast {
+  var board = Board.new()
+  board.advance(now)
+  Forecast { board }
+}
 
 // Add the oldest table first.
 pub fn Forecast.add(edit self, open: Ticket, board: Board) {

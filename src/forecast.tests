@@ -22,7 +22,7 @@ fn load_after(recipes: [Recipe], seconds: Int, is_paused: Bool = false) -> Load 
   }
 
   if is_paused { open.control(edit board, :pause, ["fries"]) }
-  var forecast = Forecast.new()
+  var forecast = Forecast.new(0s)
   forecast.add(open, board)
   forecast.run()
 }

@@ -94,9 +94,10 @@ pub fn Kitchen.apply(edit self, command: Command) uses nothing {
     :request(request) => {
       // Nothing here relies on a leader to leave out a request's repeats.
       if request.number != @next_request { return }
+      if @open_tickets.has(request.table_name) { @queue.forget_forecast() }
       @carry_out(request) catch refusal { @board.announce(:refused(request, refusal)) }
       @next_request += 1
-      @queue.look_ahead(@open_tickets, @board)
+      @queue.look_ahead(request.table_name, @open_tickets, @board)
     }
   }
 

@@ -1,4 +1,4 @@
-// How many places will be taken at each station, from now on.
+// How many places will be taken at each station, over time.
 import ./requests { Station }
 
 // This many places are taken until the next level begins. The last level lasts for good.
@@ -22,11 +22,11 @@ pub fn Load.record(edit self, from: Duration, places_taken: Map<Station, Int>) {
   }
 }
 
-// Adds all of the plan to this load, at the earliest time from which it fits, and returns that
-// time. If there's none, it adds nothing.
-pub fn Load.book(edit self, plan: Load) -> Duration? {
+// Adds all of the plan to this load, at the earliest time from `now` on at which it fits, and
+// returns that time. If there's none, it adds nothing.
+pub fn Load.book(edit self, plan: Load, now: Duration) -> Duration? {
   spells = plan.spells()
-  start = try @earliest_fit(spells)
+  start = try @earliest_fit(spells, now)
   for spell in spells {
     edit levels = @stations.get_or_insert(spell.station, Levels {})
     first = levels.split(start + spell.from)
@@ -51,8 +51,8 @@ fn Load.spells(self) -> List<Spell> {
 }
 
 // Each spell puts the start off by as little as it needs, until none has to.
-fn Load.earliest_fit(self, spells: [Spell]) -> Duration? {
-  var start = 0s
+fn Load.earliest_fit(self, spells: [Spell], now: Duration) -> Duration? {
+  var start = now
   loop {
     tried = start
     for spell in spells {

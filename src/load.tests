@@ -17,15 +17,15 @@ fn load_of(seconds: [(Taken, Taken)]) -> Load {
 test "a plan takes a gap that it just fits, and the next one goes after it" {
   var load = load_of([(3, 0), (1, 0), (1, 0), (3, 0), (0, 0)])
   plan = load_of([(2, 0), (2, 0), (0, 0)])
-  expect load.book(plan) == 1s
-  expect load.book(plan) == 4s
-  expect load.book(Load.new()) == 0s
+  expect load.book(plan, 0s) == 1s
+  expect load.book(plan, 0s) == 4s
+  expect load.book(Load.new(), 0s) == 0s
 }
 
 test "a plan that never fits takes no places" {
   var load = load_of([(0, 2)])
-  expect load.book(load_of([(3, 2), (0, 0)])) is none
-  expect load.book(load_of([(3, 1), (0, 0)])) == 0s
+  expect load.book(load_of([(3, 2), (0, 0)]), 0s) is none
+  expect load.book(load_of([(3, 1), (0, 0)]), 0s) == 0s
 }
 
 type Plans = List<Seconds> where it.size <= 6
@@ -37,12 +37,16 @@ test "each plan is booked for the first second from which it fits" (
 ) {
   var load = load_of(busy + [for_good])
   var model = List.filled_by(60, second => busy.get(second) else for_good)
-  for plan in plans {
-    expected = List.filled_by(50, start => start).find_where(start => every i, needed in plan {
-      model[start + i].0 + needed.0 <= 3 and model[start + i].1 + needed.1 <= 3
-    })
+  for now, plan in plans {
+    expected = List
+      .filled_by(50, start => start)
+      .find_where(
+        start => start >= now and every i, needed in plan {
+          model[start + i].0 + needed.0 <= 3 and model[start + i].1 + needed.1 <= 3
+        }
+      )
 
-    expect load.book(load_of(plan + [(0, 0)])) == expected.map(start => start * 1s)
+    expect load.book(load_of(plan + [(0, 0)]), now * 1s) == expected.map(start => start * 1s)
     start = expected else continue
     for i, needed in plan {
       model[start + i] = (model[start + i].0 + needed.0, model[start + i].1 + needed.1)

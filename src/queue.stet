@@ -10,7 +10,10 @@ import ./timers { Board }
 // `begins` is an agreed time, or none if the table waits on a pause.
 data Booking { begins: Duration?, was_changed: Bool = false }
 
-pub type Queue { bookings: Map<Text, Booking> = Map() }
+pub type Queue {
+  bookings: Map<Text, Booking> = Map(),
+  load: Load? = none,  // The places that begun and booked tables take, by agreed time.
+}
 
 pub fn Queue.new() -> Queue { Queue {} }
 pub fn Queue.has(self, table_name: Text) -> Bool { @bookings.has(table_name) }
@@ -25,26 +28,45 @@ pub fn Queue.release(edit self, now: Duration) {
   @bookings.retain((_, booking) => not (booking.begins is some(time) and time <= now))
 }
 
-// Books every queued table afresh. The tickets are in order of age, oldest first.
-pub fn Queue.look_ahead(edit self, tickets: Map<Text, Ticket>, board: Board) {
+// Call this when a request is for a table that's already open, as that may move any booking.
+pub fn Queue.forget_forecast(edit self) { @load = none }
+
+// Brings the bookings up to date after a request. The tickets are in order of age, oldest first.
+pub fn Queue.look_ahead(edit self, asking_table: Text, tickets: Map<Text, Ticket>, board: Board) {
   if @bookings.is_empty() { return }
-  var begun = Forecast.new()
+
+  // While the last forecast stands, only a table that has just joined needs a booking.
+  is_afresh = @load is none
+  var load = @load.take() else @load_of_begun(tickets, board)
+  for name, open in tickets {
+    edit booking = @bookings.get(name) else continue
+    was = booking.begins
+    if is_afresh or name == asking_table {
+      booking.begins = if open.has_paused_dish(board) {
+        none
+      } else {
+        load.book(plan(open, board), board.now)
+      }
+    }
+
+    booking.was_changed = booking.begins != was
+  }
+
+  @load = load
+}
+
+fn Queue.load_of_begun(self, tickets: Map<Text, Ticket>, board: Board) -> Load {
+  var begun = Forecast.new(board.now)
   for name, open in tickets {
     if not @has(name) { begun.add(open, board) }
   }
 
-  var load = begun.run()
-  for name, open in tickets {
-    edit booking = @bookings.get(name) else continue
-    wait = if open.has_paused_dish(board) { none } else { load.book(plan(open, board)) }
-    begins = wait.map(time => board.now + time)
-    booking = Booking { begins, was_changed: begins != booking.begins }
-  }
+  begun.run()
 }
 
-// How the table would cook if it were alone in the kitchen.
+// How the table would cook, from 0s, if it were alone in the kitchen.
 fn plan(open: Ticket, board: Board) -> Load {
-  var alone = Forecast.new()
+  var alone = Forecast.new(0s)
   alone.add(open, board)
   alone.run()
 }

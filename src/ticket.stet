@@ -446,6 +446,7 @@ pub fn Ticket.copy_rest(self, board: Board, edit other: Board) -> Ticket {
     steps = ids.map(id => rest_of_step(board.timers[id], ids))
     _ = rest.add(edit other, Recipe { name: dish.recipe_name, steps })
     for i, id in ids {
+      // allow(slow-guard): it loops over a running step's unfinished needs, and there are none.
       if board.timers[id].phase is :running { other.start(first + i) }
       other.set_paused(first + i, board.timers[id].is_paused)
     }

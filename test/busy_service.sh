@@ -45,3 +45,15 @@ most=$(awk '
   / finish (sauce|toast|simmer)$/ { taken-- }
   END { print most }' timeline)
 [ "$most" = 12 ]
+
+# A thousand tables cook at once on the largest station, and a hundred more queue for it.
+printf 'station oven 1000\nstep pie bake 30m on oven\n' > banquet
+table=0
+while [ "$table" -lt 1100 ]; do
+  echo "at $((table + 5))s order $table pie"
+  table=$((table + 1))
+done >> banquet
+
+timeout 30 "$PROGRAM" banquet > timeline
+[ "$(grep -c 'queued: begins in' timeline)" = 100 ]
+[ "$(grep -c '  serve pie' timeline)" = 1100 ]
