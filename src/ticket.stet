@@ -283,13 +283,17 @@ pub fn Ticket.control(self, edit board: Board, control: Control, names: [Text]) 
 
 fn Stage.lead(self, board: Board) -> Duration { board.timers[@id].left + @following }
 
-// Returns none when every step is over.
-fn Ticket.longest_lead(self, board: Board) -> Duration? {
-  proved require @is_on(board.timers)
-  claim (result is none) == every id, timer in board.timers { not @has(id) or timer.is_over() }
-  claim (result else 0s) == @time_left(board.timers)
+// The longest lead of the steps that aren't over, and of those that are paused.
+data Leads { longest: Duration?, longest_paused: Duration? }
 
-  var longest: Duration? = none
+fn Ticket.leads(self, board: Board) -> Leads {
+  proved require @is_on(board.timers)
+  claim (result.longest is none)
+    == every id, timer in board.timers { not @has(id) or timer.is_over() }
+  claim (result.longest else 0s) == @time_left(board.timers)
+  claim if @is_in_step(board.timers) { result.longest_paused is none }
+
+  var longest: Duration? = none, longest_paused: Duration? = none
   for d, dish in @dishes {
     invariant every done in @dishes[..d] { is_covered(done.stages, board.timers, longest) }
 
@@ -300,18 +304,16 @@ fn Ticket.longest_lead(self, board: Board) -> Duration? {
       invariant longest is none
         or any id, timer in board.timers { @has(id) and not timer.is_over() }
 
-      if not board.timers[stage.id].is_over() { longest = max(longest else 0s, stage.lead(board)) }
+      timer = board.timers[stage.id]
+      if timer.is_over() { continue }
+      longest = max(longest else 0s, stage.lead(board))
+      if timer.is_paused {
+        longest_paused = max(longest_paused else 0s, stage.lead(board))
+      }
     }
   }
 
-  longest
-}
-
-fn Ticket.has_paused_step(self, board: Board, lead: Duration) -> Bool {
-  @dishes.any(dish => dish.stages.any(stage => {
-    timer = board.timers[stage.id]
-    timer.is_paused and not timer.is_over() and stage.lead(board) == lead
-  }))
+  Leads { longest, longest_paused }
 }
 
 pub fn Ticket.has_paused_dish(self, board: Board) -> Bool {
@@ -339,8 +341,8 @@ pub spec fn is_scheduled(now: Timer, was: Timer) -> Bool {
 }
 
 // Starts the steps that are due, and holds those that could start but would finish too soon. If
-// every step is over, it has the table served.
-pub fn Ticket.schedule(self, edit board: Board) {
+// every step is over, it has the table served. It's inline as it runs for each table at each tick.
+pub inline fn Ticket.schedule(self, edit board: Board) {
   spec earlier = old board.timers
   proved require @is_on(earlier)
   claim board.now == old board.now and extends(board.timeline, old board.timeline)
@@ -357,14 +359,15 @@ pub fn Ticket.schedule(self, edit board: Board) {
     scheduling_keeps_in_step(self, earlier, board.timers)
   }
 
-  longest = @longest_lead(board) else {
+  leads = @leads(board)
+  longest = leads.longest else {
     cooked = @dishes.filter(dish => dish.is_cooked(board))
     board.announce(:ready(@table_name, cooked.map(dish => dish.name)))
     return
   }
 
   // While the table waits for a paused dish, anything that started would get ahead of it.
-  is_stalled = @has_paused_step(board, longest)
+  is_stalled = leads.longest_paused == longest
   spec in_step = @is_in_step(earlier)
   prove if in_step { not is_stalled }
   for d, dish in @dishes {
