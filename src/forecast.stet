@@ -22,7 +22,14 @@ pub fn Forecast.add(edit self, open: Ticket, board: Board) {
 pub fn Forecast.run(edit self) -> Load {
   var load = Load.new()
   loop {
-    for open in @tickets { open.schedule(edit @board) }
+    invariant every open in @tickets { open.is_on(@board.timers) }
+
+    for open in @tickets {
+      invariant every other in @tickets { other.is_on(@board.timers) }
+
+      open.schedule(edit @board)
+    }
+
     @tickets.retain(open => not open.is_over(@board))
     load.record(@board.now, @board.places_taken)
     wait = @tickets.filter_map(open => open.time_to_next_change(@board)).min() else return load

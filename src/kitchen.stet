@@ -4,7 +4,9 @@ part kitchen_rules
 import ./prompts { Refusal }
 import ./queue { Queue }
 import ./requests { Recipe, Request, horizon, slowest, tick }
-import ./ticket { Ticket, are_steps_of, controlled, dish_is_unfinished, is_scheduled, leaves_alone }
+import ./ticket {
+  Ticket, are_steps_of, controlled, dish_is_unfinished, has_to_wait, is_scheduled, leaves_alone,
+}
 import ./timers { Board, Timer, extends, keeps_steps }
 
 pub type Elapsed = Duration where it > 0s
@@ -25,8 +27,15 @@ pub type Kitchen {
     timer.is_over() or (@open_tickets.get(timer.task.table_name) is some(open) and open.has(id))
   }
 
+  // A queued table has nothing cooking.
+  claim every name, open in @open_tickets {
+    not @queue.has(name) or open.is_unstarted(@board.timers)
+  }
+
 pub fn Kitchen.new() -> Kitchen {
-  claim every table_name: Text { result.is_on_course(table_name) }
+  claim every table_name: Text {
+    result.is_on_course(table_name) and not result.queue.has(table_name)
+  }
 
   Kitchen {}
 }
@@ -60,17 +69,26 @@ pub fn Kitchen.apply(edit self, command: Command) uses nothing {
     }
   }
 
-  // A table stays on course, unless someone pauses a dish or orders it too late.
+  // Only a table that opens with a step on a station is ever queued.
+  claim every table_name: Text {
+    if @queue.has(table_name) and not (old @queue).has(table_name) {
+      command is :request(request) and (old self).may_queue(request, table_name)
+    }
+  }
+
+  // A table stays on course, unless someone pauses a dish or orders it too late, or a step of it
+  // finds its station full.
   claim every table_name: Text {
     time = (old self).time_left(table_name)
     if (old self).is_on_course(table_name) {
       match command {
         :elapse(elapsed) => if elapsed == tick {
-          @is_on_course(table_name) and @time_left(table_name) == max(time - tick, 0s)
+          @keeps_course(table_name)
+            and @time_left(table_name) == (old self).time_left_after_tick(table_name)
         }
         :request(request) => if request.number == old @next_request
-            and not upsets(request, table_name, time) {
-          @is_on_course(table_name)
+            and not (old self).is_upset_by(request, table_name) {
+          @keeps_course(table_name)
             and is_time_after(request, table_name, time, @time_left(table_name))
         }
       }
@@ -115,15 +133,20 @@ pub fn Kitchen.after(self, command: Command) -> Kitchen? {
 fn Kitchen.advance(edit self, elapsed: Elapsed) {
   claim @board.now == old @board.now + elapsed and extends(@board.timeline, old @board.timeline)
   claim @next_request == old @next_request and @board.timers.size == old @board.timers.size
+  claim identical(@queue, old @queue)
   claim every id, was in old @board.timers { @board.timers[id] == timers.after(was, elapsed) }
   claim every table_name: Text {
     if elapsed == tick and (old self).is_on_course(table_name) {
       @is_in_step(table_name)
-        and @time_left(table_name) == max((old self).time_left(table_name) - tick, 0s)
+        and @time_left(table_name) == (old self).time_left_after_tick(table_name)
     }
   } by {
     if @open_tickets.get(table_name) is some(open) {
-      ticket.tick_keeps_in_step(open, old @board, @board.timers)
+      if @queue.has(table_name) {
+        ticket.queued_table_stands_still(open, old @board.timers, @board.timers)
+      } else {
+        ticket.tick_keeps_in_step(open, old @board, @board.timers)
+      }
     }
   }
 
@@ -132,7 +155,7 @@ fn Kitchen.advance(edit self, elapsed: Elapsed) {
       finish_together(@board.timers, old @board.timers, table_name)
     }
   } by {
-    if @open_tickets.get(table_name) is some(open) {
+    if @open_tickets.get(table_name) is some(open) and not @queue.has(table_name) {
       ticket.tick_finishes_together(open, old @board, @board.timers)
     }
   }
@@ -143,7 +166,7 @@ fn Kitchen.advance(edit self, elapsed: Elapsed) {
 fn Kitchen.carry_out(edit self, request: Frozen<Request>) {
   claim every table_name: Text {
     time = (old self).time_left(table_name)
-    if (old self).is_on_course(table_name) and not upsets(request, table_name, time) {
+    if (old self).is_on_course(table_name) and not (old self).is_upset_by(request, table_name) {
       @is_in_step(table_name) and is_time_after(request, table_name, time, @time_left(table_name))
     }
   } by {
@@ -153,6 +176,11 @@ fn Kitchen.carry_out(edit self, request: Frozen<Request>) {
   claim @board.now == old @board.now and extends(@board.timeline, old @board.timeline)
   claim @next_request == old @next_request and keeps_steps(@board.timers, old @board.timers)
   claim are_as_ordered(@board.timers, old @board.timers.size, request)
+  claim every table_name: Text {
+    @queue.has(table_name)
+      == ((old @queue).has(table_name) or (old self).may_queue(request, table_name))
+  }
+
   claim every id, was in old @board.timers {
     now = @board.timers[id]
     if request.action is :control(control, _) and names(request, was) {
@@ -183,8 +211,8 @@ fn Kitchen.carry_out(edit self, request: Frozen<Request>) {
           other == name or @open_tickets.get(other) == (old @open_tickets).get(other)
         }
 
-        invariant if not (old @open_tickets).has(name) { @is_unstarted(name) }
-        invariant if (old self).is_on_course(name) and is_in_time(recipes, time) {
+        invariant if (old self).is_unstarted(name) { @is_unstarted(name) }
+        invariant if (old self).is_on_course(name) and (old self).is_in_time(recipes, name) {
           @is_in_step(name) and @time_left(name) == max(time, slowest(recipes[..d]))
         }
 
@@ -214,7 +242,7 @@ fn Kitchen.carry_out(edit self, request: Frozen<Request>) {
 fn Kitchen.add_dish(edit self, table_name: Text, recipe: Recipe) -> Text {
   spec first = old @board.timers.size
   claim @board.now == old @board.now and extends(@board.timeline, old @board.timeline)
-  claim @next_request == old @next_request
+  claim @next_request == old @next_request and identical(@queue, old @queue)
   claim @board.timers.size == first + recipe.steps.size
     and @board.timers[..first] == old @board.timers
   claim are_steps_of(@board.timers, first, recipe, table_name)
@@ -238,10 +266,11 @@ fn Kitchen.schedule(edit self, is_after_request: Bool) {
   spec earlier = old @board.timers
   claim @board.now == old @board.now and extends(@board.timeline, old @board.timeline)
   claim @next_request == old @next_request and @board.timers.size == earlier.size
+  claim identical(@queue, old @queue)
   claim every id, was in earlier { is_scheduled(@board.timers[id], was) }
   claim every table_name: Text {
     if (old self).is_in_step(table_name) {
-      @is_on_course(table_name) and @time_left(table_name) == (old self).time_left(table_name)
+      @keeps_course(table_name) and @time_left(table_name) == (old self).time_left(table_name)
     }
   } by {
     if (old @open_tickets).get(table_name) is some(open) {
@@ -260,8 +289,15 @@ fn Kitchen.schedule(edit self, is_after_request: Bool) {
       if other.is_in_step(earlier) {
         other.is_in_step(@board.timers)
           and other.time_left(@board.timers) == other.time_left(earlier)
-          and (_rest.has(name) or other.is_under_way(@board.timers))
+          and (_rest.has(name)
+            or @queue.has(name)
+            or other.is_under_way(@board.timers)
+            or has_to_wait(@board.timers, name))
       }
+    }
+
+    invariant every name, other in @open_tickets {
+      not @queue.has(name) or other.is_unstarted(@board.timers)
     }
 
     spec before = @board.timers
@@ -277,6 +313,7 @@ fn Kitchen.schedule(edit self, is_after_request: Bool) {
         other.time_left(@board.timers) == other.time_left(before)
           and other.is_in_step(@board.timers) == other.is_in_step(before)
           and other.is_under_way(@board.timers) == other.is_under_way(before)
+          and has_to_wait(@board.timers, name) == has_to_wait(before, name)
       }
     } by {
       ticket.other_tables_change_nothing(other, before, @board.timers)

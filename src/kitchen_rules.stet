@@ -41,29 +41,53 @@ spec fn Kitchen.is_unstarted(self, table_name: Text) -> Bool {
   if @open_tickets.get(table_name) is some(open) { open.is_unstarted(@board.timers) }
 }
 
-// The table has no open order, or else its dishes are all set to finish when its time is up.
+// The table has no open order, or else its dishes are all set to finish when its time is up. That
+// time stands still while it's queued.
 pub spec fn Kitchen.is_on_course(self, table_name: Text) -> Bool {
   timers = @board.timers
   if @open_tickets.get(table_name) is some(open) {
-    open.is_in_step(timers) and open.is_under_way(timers) and open.time_left(timers) > 0s
+    open.is_in_step(timers)
+      and (@queue.has(table_name) or open.is_under_way(timers))
+      and open.time_left(timers) > 0s
   }
+}
+
+// A table that was on course still is, unless one of its steps is waiting for a place.
+spec fn Kitchen.keeps_course(self, table_name: Text) -> Bool {
+  @is_on_course(table_name) or has_to_wait(@board.timers, table_name)
+}
+
+spec fn Kitchen.time_left_after_tick(self, table_name: Text) -> Duration {
+  time = @time_left(table_name)
+  if @queue.has(table_name) { time } else { max(time - tick, 0s) }
+}
+
+// Whether the request is a table's first order, and has a step that needs a place.
+spec fn Kitchen.may_queue(self, request: Request, table_name: Text) -> Bool {
+  request.table_name == table_name
+    and not @open_tickets.has(table_name)
+    and request.action is :order(recipes)
+    and any recipe in recipes {
+      any step in recipe.steps { step.station is not none }
+    }
 }
 
 // An order is too late if its table is cooking, and will be ready before one of its dishes could
 // be.
-spec fn is_in_time(recipes: [Recipe], time_left: Duration) -> Bool {
-  slowest(recipes) <= if time_left == 0s { horizon } else { time_left }
+spec fn Kitchen.is_in_time(self, recipes: [Recipe], table_name: Text) -> Bool {
+  time = @time_left(table_name)
+  slowest(recipes) <= if time == 0s or @queue.has(table_name) { horizon } else { time }
 }
 
 // Whether this is a pause or a late order for the table.
-spec fn upsets(request: Request, table_name: Text, time_left: Duration) -> Bool {
+spec fn Kitchen.is_upset_by(self, request: Request, table_name: Text) -> Bool {
   request.table_name == table_name and match request.action {
-    :order(recipes) => not is_in_time(recipes, time_left)
+    :order(recipes) => not @is_in_time(recipes, table_name)
     :control(control, _) => control is :pause
   }
 }
 
-// A table's first order sets its time, and only a cancellation changes that.
+// The orders that a table begins with set its time, and only a cancellation changes that.
 spec fn is_time_after(request: Request, table_name: Text, was: Duration, now: Duration) -> Bool {
   if request.table_name != table_name { return now == was }
   match request.action {

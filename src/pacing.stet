@@ -62,6 +62,13 @@ pub spec fn Ticket.is_under_way(self, timers: [Timer]) -> Bool {
   }
 }
 
+// One of the table's steps has found its station full, and hasn't started since.
+pub spec fn has_to_wait(timers: [Timer], table_name: Str) -> Bool {
+  any timer in timers {
+    timer.task.table_name == table_name and timer.phase is :blocked
+  }
+}
+
 // This table's timers are as they were.
 pub spec fn leaves_alone(timers: [Timer], earlier: [Timer], table_name: Str) -> Bool {
   timers.size >= earlier.size and every id, was in earlier {
@@ -183,7 +190,7 @@ pub proof fn no_dish_is_early(open: Ticket, earlier: [Timer], timers: [Timer], i
 }
 
 spec fn Stage.is_overdue(self, timers: [Timer], time: Duration) -> Bool {
-  timers.get(@id) is some(timer) and timer.is_unstarted() and @time_left(timers) == time
+  timers.get(@id) is some(timer) and timer.phase is :waiting | :held and @time_left(timers) == time
 }
 
 // Some of this table's steps have been held or started, and only those that are due have started.
@@ -203,7 +210,7 @@ spec fn Ticket.is_partly_scheduled(self, timers: [Timer], earlier: [Timer]) -> B
     }
 }
 
-// Starting or holding steps, where just those that are due are started.
+// Starting or holding steps, where only those that are due are started.
 proof fn scheduling_keeps_in_step(open: Ticket, earlier: [Timer], timers: [Timer]) {
   spec time = open.time_left(earlier)
 
@@ -211,12 +218,18 @@ proof fn scheduling_keeps_in_step(open: Ticket, earlier: [Timer], timers: [Timer
   require every id, was in earlier { is_scheduled(timers[id], was) }
   require every dish in open.dishes {
     every stage in dish.stages {
-      (timers[stage.id].phase is :running)
-        == (not earlier[stage.id].is_over() and stage.time_left(earlier) == time)
+      if timers[stage.id].phase is :running and earlier[stage.id].phase is not :running {
+        stage.time_left(earlier) == time
+      }
     }
   }
 
-  claim open.time_left(timers) == time and open.is_in_step(timers) and open.is_under_way(timers)
+  claim open.time_left(timers) == time and open.is_in_step(timers)
+  claim if every dish in open.dishes {
+    every stage in dish.stages { not stage.is_overdue(timers, time) }
+  } {
+    open.is_under_way(timers) or has_to_wait(timers, open.table_name)
+  }
 
   prove every dish in open.dishes {
     every stage in dish.stages { stage.time_left(timers) == stage.time_left(earlier) }
@@ -272,8 +285,9 @@ spec fn is_new(timer: Timer) -> Bool {
   timer.phase is :waiting and not timer.is_paused and timer.left == timer.task.length
 }
 
+// None of its steps is cooking or cooked.
 pub spec fn Ticket.is_unstarted(self, timers: [Timer]) -> Bool {
-  every id, timer in timers { not @has(id) or timer.is_unstarted() }
+  every id, timer in timers { not @has(id) or timer.phase is not :running | :expired }
 }
 
 // A new dish can keep step if it needs no longer than the rest, or if they haven't started.
@@ -311,7 +325,7 @@ proof fn adding_keeps_in_step(
   prove now.time_left(timers) == max(time, recipe.time())
   prove every dish in was.dishes { dish.stages.size > 0 and was.has(dish.stages[0].id) }
   prove if was.is_unstarted(earlier) {
-    every dish in was.dishes { timers[dish.stages[0].id].is_unstarted() }
+    every dish in was.dishes { timers[dish.stages[0].id].phase is not :expired }
   }
 
   prove added.is_due_in(timers, now.time_left(timers))
@@ -339,6 +353,20 @@ pub proof fn tick_finishes_together(open: Ticket, board: Board, timers: [Timer])
       if open.has(id) and not was.is_over() { dish_is_unfinished(timers, was.task) }
     } by {
       no_dish_is_early(open, earlier, timers, id)
+    }
+  }
+}
+
+// A tick changes nothing for a table that has nothing cooking.
+pub proof fn queued_table_stands_still(open: Ticket, earlier: [Timer], timers: [Timer]) {
+  require open.is_on(earlier), open.is_unstarted(earlier)
+  require timers.size == earlier.size, every id, was in earlier { timers[id] == after(was, tick) }
+  claim open.time_left(timers) == open.time_left(earlier)
+  claim open.is_in_step(timers) == open.is_in_step(earlier)
+
+  prove every dish in open.dishes {
+    every stage in dish.stages {
+      timers[stage.id] == earlier[stage.id] and stage.time_left(timers) == stage.time_left(earlier)
     }
   }
 }

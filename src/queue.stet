@@ -5,7 +5,7 @@
 import ./forecast { Forecast }
 import ./load { Load }
 import ./ticket { Ticket }
-import ./timers { Board }
+import ./timers { Board, extends }
 
 // `begins` is an agreed time, or none if the table waits on a pause.
 data Booking { begins: Duration?, was_changed: Bool = false }
@@ -20,11 +20,15 @@ pub fn Queue.has(self, table_name: Text) -> Bool { @bookings.has(table_name) }
 
 // The table expects to begin at once, until the queue looks ahead.
 pub fn Queue.join(edit self, table_name: Text, now: Duration) {
+  claim every name: Text { @has(name) == (name == table_name or (old self).has(name)) }
+
   @bookings[table_name] = Booking { begins: now }
 }
 
 // Lets out the tables whose time has come.
 pub fn Queue.release(edit self, now: Duration) {
+  claim every name: Text { (old self).has(name) or not @has(name) }
+
   @bookings.retain((_, booking) => not (booking.begins is some(time) and time <= now))
 }
 
@@ -33,6 +37,8 @@ pub fn Queue.forget_forecast(edit self) { @load = none }
 
 // Brings the bookings up to date after a request. The tickets are in order of age, oldest first.
 pub fn Queue.look_ahead(edit self, asking_table: Text, tickets: Map<Text, Ticket>, board: Board) {
+  claim every name: Text { @has(name) == (old self).has(name) }
+
   if @bookings.is_empty() { return }
 
   // While the last forecast stands, only a table that has just joined needs a booking.
@@ -73,6 +79,9 @@ fn plan(open: Ticket, board: Board) -> Load {
 
 // Tells the cooks of the table's booking, if the last look ahead changed it.
 pub fn Queue.announce(self, table_name: Text, edit board: Board) {
+  claim board.now == old board.now and extends(board.timeline, old board.timeline)
+  claim board.timers == old board.timers
+
   if @bookings.get(table_name) is some(booking) and booking.was_changed {
     board.announce(:queued(table_name, booking.begins.map(time => time - board.now)))
   }

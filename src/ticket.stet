@@ -112,6 +112,7 @@ spec fn is_timer_for(timer: Timer, step: Step, first: Int, table_name: Str, dish
     and timer.task.dish == dish
     and timer.task.step == step.name
     and timer.task.length == step.length
+    and timer.task.station == step.station
     and timer.needs.size == step.needs.size
     and every n, need in step.needs { timer.needs[n] == first + need }
 }
@@ -331,12 +332,12 @@ pub fn Ticket.is_over(self, board: Board) -> Bool {
   @dishes.all(dish => dish.is_over(board))
 }
 
-// All that the scheduler does to a timer is to hold or start it, if it isn't paused.
+// All that the scheduler does to a timer is to hold, block or start it, if it isn't paused.
 pub spec fn is_scheduled(now: Timer, was: Timer) -> Bool {
   now == was
-    or (was.phase is :waiting | :held
+    or (was.is_unstarted()
       and not was.is_paused
-      and now.phase is :held | :running
+      and now.phase is :held | :blocked | :running
       and now == Timer { ..was, phase: now.phase })
 }
 
@@ -353,7 +354,7 @@ pub inline fn Ticket.schedule(self, edit board: Board) {
 
   claim if @is_in_step(earlier) {
     @is_in_step(board.timers)
-      and @is_under_way(board.timers)
+      and (@is_under_way(board.timers) or has_to_wait(board.timers, @table_name))
       and @time_left(board.timers) == @time_left(earlier)
   } by {
     scheduling_keeps_in_step(self, earlier, board.timers)
@@ -405,10 +406,30 @@ pub inline fn Ticket.schedule(self, edit board: Board) {
   }
 }
 
+pub spec fn Ticket.only_holds(self, timers: [Timer], earlier: [Timer]) -> Bool {
+  timers.size == earlier.size and every id, was in earlier {
+    timers[id] == was or (@has(id) and timers[id].phase is :held and is_scheduled(timers[id], was))
+  }
+}
+
 // Holds the steps that a queued table would otherwise begin with.
 pub fn Ticket.hold(self, edit board: Board) {
+  spec earlier = old board.timers
+  proved require @is_on(earlier)
+  claim board.now == old board.now and extends(board.timeline, old board.timeline)
+  claim @only_holds(board.timers, earlier)
+  claim if @is_in_step(earlier) {
+    @is_in_step(board.timers) and @time_left(board.timers) == @time_left(earlier)
+  } by {
+    scheduling_keeps_in_step(self, earlier, board.timers)
+  }
+
   for dish in @dishes {
+    invariant @only_holds(board.timers, earlier)
+
     for stage in dish.stages {
+      invariant @only_holds(board.timers, earlier)
+
       if board.can_start(stage.id) { board.hold(stage.id) }
     }
   }
@@ -441,14 +462,20 @@ pub fn Ticket.time_to_next_change(self, board: Board) -> Duration? {
 
 // Orders what's left of the table on another board, with the same steps running and paused.
 pub fn Ticket.copy_rest(self, board: Board, edit other: Board) -> Ticket {
+  claim result.is_on(other.timers) and keeps_steps(other.timers, old other.timers)
+
   var rest = Ticket.new(@table_name)
   for dish in @dishes {
+    invariant rest.is_on(other.timers) and keeps_steps(other.timers, old other.timers)
+
     ids = dish.stages.map(stage => stage.id).filter(id => not board.timers[id].is_over())
     if ids.is_empty() { continue }
     first = other.timers.size
     steps = ids.map(id => rest_of_step(board.timers[id], ids))
     _ = rest.add(edit other, Recipe { name: dish.recipe_name, steps })
     for i, id in ids {
+      invariant rest.is_on(other.timers) and keeps_steps(other.timers, old other.timers)
+
       // allow(slow-guard): it loops over a running step's unfinished needs, and there are none.
       if board.timers[id].phase is :running { other.start(first + i) }
       other.set_paused(first + i, board.timers[id].is_paused)

@@ -91,6 +91,12 @@ spec fn starts_follow_needs(timeline: [Prompt], timers: [Timer]) -> Bool {
   }
 }
 
+// The steps that have started at this station, and haven't finished or been dropped. A paused step
+// is one of them.
+pub spec fn steps_on(station: Station, timers: [Timer]) -> Int {
+  timers.count(timer => timer.phase is :running and timer.task.station == station)
+}
+
 pub type Board {
   pub readonly now: Duration = 0s,
   pub readonly timers: List<Timer> = [],
@@ -136,6 +142,15 @@ pub type Board {
     }
   }
 
+  // No station ever has more steps on it than it has places.
+  claim every station: Station { steps_on(station, @timers) <= station.places }
+  claim every station: Station {
+    (@places_taken.get(station) else 0) == steps_on(station, @timers)
+  }
+  claim every timer in @timers {
+    timer.phase is not :blocked or timer.task.station is not none
+  }
+
   claim every id in @running { id < @timers.size }
   claim every i, id in @running { not @running[..i].has(id) }
   claim every id, timer in @timers { @running.has(id) == (timer.phase is :running) }
@@ -170,7 +185,14 @@ pub fn Board.can_start(self, id: TimerId) -> Bool {
 pub fn Board.start(edit self, id: TimerId) {
   require @can_start(id)
   claim @now == old @now
-  claim @timers == (old @timers).with_item_at(id, Timer { ..(old @timers)[id], phase: :running })
+
+  spec was = (old @timers)[id]
+  spec is_full =
+    was.task.station is some(station) and steps_on(station, old @timers) >= station.places
+  claim @timers == (old @timers).with_item_at(id, Timer {
+    ..was,
+    phase: if is_full { :blocked } else { :running },
+  })
 
   if @timers[id].task.station is some(station) {
     taken = @places_taken.get(station) else 0
@@ -246,6 +268,9 @@ pub fn Board.advance(edit self, elapsed: Duration) {
     }
 
     invariant tells_each_cancellation_once(@timeline, @timers)
+    invariant every station: Station {
+      (@places_taken.get(station) else 0) == steps_on(station, @timers) <= station.places
+    }
 
     edit timer = @timers[id]
     if timer.is_paused { continue }
