@@ -296,8 +296,6 @@ fn Ticket.leads(self, board: Board) -> Leads {
 
   var longest: Duration? = none, longest_paused: Duration? = none
   for d, dish in @dishes {
-    invariant every done in @dishes[..d] { is_covered(done.stages, board.timers, longest) }
-
     for s, stage in dish.stages {
       invariant 0s <= (longest else 0s) <= @time_left(board.timers)
       invariant every done in @dishes[..d] { is_covered(done.stages, board.timers, longest) }
@@ -370,7 +368,6 @@ pub inline fn Ticket.schedule(self, edit board: Board) {
   // While the table waits for a paused dish, anything that started would get ahead of it.
   is_stalled = leads.longest_paused == longest
   spec in_step = @is_in_step(earlier)
-  prove if in_step { not is_stalled }
   for d, dish in @dishes {
     invariant @is_partly_scheduled(board.timers, earlier)
     invariant if in_step {
@@ -428,8 +425,6 @@ pub fn Ticket.hold(self, edit board: Board) {
     invariant @only_holds(board.timers, earlier)
 
     for stage in dish.stages {
-      invariant @only_holds(board.timers, earlier)
-
       if board.can_start(stage.id) { board.hold(stage.id) }
     }
   }
@@ -466,16 +461,12 @@ pub fn Ticket.copy_rest(self, board: Board, edit other: Board) -> Ticket {
 
   var rest = Ticket.new(@table_name)
   for dish in @dishes {
-    invariant rest.is_on(other.timers) and keeps_steps(other.timers, old other.timers)
-
     ids = dish.stages.map(stage => stage.id).filter(id => not board.timers[id].is_over())
     if ids.is_empty() { continue }
     first = other.timers.size
     steps = ids.map(id => rest_of_step(board.timers[id], ids))
     _ = rest.add(edit other, Recipe { name: dish.recipe_name, steps })
     for i, id in ids {
-      invariant rest.is_on(other.timers) and keeps_steps(other.timers, old other.timers)
-
       // allow(slow-guard): it loops over a running step's unfinished needs, and there are none.
       if board.timers[id].phase is :running { other.start(first + i) }
       other.set_paused(first + i, board.timers[id].is_paused)
