@@ -1,7 +1,16 @@
 # Notes
 
 ## Open questions about the spec
-None.
+1. **Should a rush be allowed to spoil the cooking?** The ticket "Rush a table" says that a rushed
+   table begins at once if there are free places for the steps that it starts with. That breaks rule
+   11 if a later step of its own would find its station full, or if it would take a place that a
+   table which has begun is about to need. The ticket doesn't name rule 11, so the rule is kept, and
+   such a table is booked for the first moment from which its whole plan fits. Rule 11 is read as
+   covering any stretch without such requests, so an earlier pause, cancellation or added dish
+   doesn't lift it for a rush, even if that pause is still on.
+2. **May a second rush put off the first?** A table may have free places now, but only by delaying
+   one that was rushed before it. The ticket says both that it begins at once and that the first
+   rushed goes first. Here the first rushed keeps its booking.
 
 ## Rules that must always hold
 1. Agreed time never runs backward.
@@ -22,6 +31,8 @@ None.
     or replay.
 11. So long as staff don't pause, cancel or add to any table that has begun, every table cooks, once
     it begins, exactly as it would alone. Its steps then wait only for its own dishes.
+12. A rush never makes its own table begin later than it was booked to.
+13. A rush is never lost or carried out twice, through any crash or replay.
 
 ## Other rules
 - Time without a leader isn't made up afterward. Agreed time stands still until a new leader counts
@@ -51,8 +62,14 @@ None.
 - A table is queued until one of its steps starts, and has begun from then on, even if that step is
   dropped. Its plan is how it would cook alone, with any waits for its own dishes.
 - After each request the kitchen looks ahead, supposing that no more will come, and so that no pause
-  ends. Tables that have begun come first. Then each queued table, oldest first, is booked for the
-  earliest moment from which its whole plan fits in the places that are left.
+  ends. Tables that have begun come first. Then each queued table is booked for the earliest moment
+  from which its whole plan fits in the places that are left. Rushed tables are booked first, in the
+  order of their rushes, and then the others, oldest first.
+- A rush changes no table's age, and ends no pause. Rushing a queued table again gets the same
+  answer and changes nothing.
+- A rush lasts while its table is queued, through any pause, and covers dishes that are added. Once
+  the table is served or wholly canceled, its next order isn't rushed.
+- A rush is refused if the table has no open order, or has begun, even if it was rushed before.
 - A queued table has no booking, and holds up nobody, while it has a paused dish that isn't canceled
   or a pause elsewhere leaves it too few places.
 - A booking is announced when it's made or changed, unless it's for now. So is the lack of one, but
