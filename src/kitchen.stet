@@ -236,6 +236,12 @@ fn Kitchen.carry_out(edit self, request: Frozen<Request>) {
       @board.announce(:accepted(request, dishes))
       open.control(edit @board, control, dishes)
     }
+    :rush => {
+      open = @open_tickets.get(request.table_name) else fail Refusal.no_open_order
+      if not @queue.has(request.table_name) { fail Refusal.already_begun }
+      @queue.rush(request.table_name, request.number)
+      @board.announce(:accepted(request, open.select(@board, none)))
+    }
   }
 }
 

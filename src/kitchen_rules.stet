@@ -84,6 +84,7 @@ spec fn Kitchen.is_upset_by(self, request: Request, table_name: Text) -> Bool {
   request.table_name == table_name and match request.action {
     :order(recipes) => not @is_in_time(recipes, table_name)
     :control(control, _) => control is :pause
+    :rush => false
   }
 }
 
@@ -93,6 +94,7 @@ spec fn is_time_after(request: Request, table_name: Text, was: Duration, now: Du
   match request.action {
     :order(recipes) => now == max(was, slowest(recipes))
     :control(control, _) => if control is :cancel { now <= was } else { now == was }
+    :rush => now == was
   }
 }
 

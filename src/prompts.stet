@@ -20,6 +20,7 @@ pub table Refusal | reason: Str {
   no_open_order   | "the table has no open order"
   no_such_dish    | "the table has no such dish"
   already_over    | "it's already finished or canceled"
+  already_begun   | "the table has already begun"
 }
 
 pub type Notice =
@@ -58,6 +59,7 @@ pub fn Prompt.wording(self) -> Text {
     :notice(:accepted(request, dishes)) => match request.action {
       :order(_) => "ordered {dishes.join(", ")}"
       :control(control, _) => "{past_tense(control)} {dishes.join(", ")}"
+      :rush => "rushed {dishes.join(", ")}"
     }
     :notice(:refused(request, refusal)) => "can't {request.wording()}: {refusal.reason}"
     :notice(:queued(_, some(wait))) => "queued: begins in {clock_face(wait)}"

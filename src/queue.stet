@@ -7,11 +7,12 @@ import ./load { Load }
 import ./ticket { Ticket }
 import ./timers { Board, extends }
 
-// `begins` is an agreed time, or none if the table waits on a pause.
-data Booking { begins: Duration?, was_changed: Bool = false }
+// `begins` is an agreed time, or none if the table waits on a pause. `rush` is the number of the
+// request that first rushed the table.
+data Booking { begins: Duration?, was_changed: Bool = false, rush: Size? = none }
 
 pub type Queue {
-  bookings: Map<Text, Booking> = Map(),
+  bookings: Map<Text, Booking> = Map(),  // The oldest comes first.
   load: Load? = none,  // The places that begun and booked tables take, by agreed time.
 }
 
@@ -23,6 +24,14 @@ pub fn Queue.join(edit self, table_name: Text, now: Duration) {
   claim every name: Text { @has(name) == (name == table_name or (old self).has(name)) }
 
   @bookings[table_name] = Booking { begins: now }
+}
+
+// A table that's already rushed keeps its turn.
+pub fn Queue.rush(edit self, table_name: Text, request_number: Size) {
+  claim every name: Text { @has(name) == (old self).has(name) }
+
+  edit booking = @bookings.get(table_name) else panic("only a queued table is rushed")
+  booking.rush = booking.rush else request_number
 }
 
 // Lets out the tables whose time has come.
@@ -44,10 +53,11 @@ pub fn Queue.look_ahead(edit self, asking_table: Text, tickets: Map<Text, Ticket
   // While the last forecast stands, only a table that has just joined needs a booking.
   is_afresh = @load is none
   var load = @load.take() else @load_of_begun(tickets, board)
-  for name, open in tickets {
-    edit booking = @bookings.get(name) else continue
+  for name in @booking_order() {
+    edit booking = @bookings.get(name) else panic("the table is queued")
     was = booking.begins
     if is_afresh or name == asking_table {
+      open = tickets.get(name) else panic("a queued table has an open order")
       booking.begins = if open.has_paused_dish(board) {
         none
       } else {
@@ -59,6 +69,14 @@ pub fn Queue.look_ahead(edit self, asking_table: Text, tickets: Map<Text, Ticket
   }
 
   @load = load
+}
+
+// Rushed tables come first, in the order of their rushes, and then the others, oldest first. That's
+// all that a rush gains, as a table that began before its whole plan fitted would make a step wait.
+fn Queue.booking_order(self) -> List<Text> {
+  @bookings.entry_list()
+    .sorted_by(entry => (entry.value.rush is none, entry.value.rush else 0))
+    .map(entry => entry.key)
 }
 
 fn Queue.load_of_begun(self, tickets: Map<Text, Ticket>, board: Board) -> Load {

@@ -80,6 +80,71 @@ test "a request that comes part of the way through a tick is looked ahead from" 
   expect kitchen.told("3").ends_with("9 serve fries")
 }
 
+const steak = Recipe { name: "steak", steps: [Step { name: "sear", length: 4s, station: grill }] }
+
+test "a rushed table with a place to start on waits, if a later step would have none" {
+  var kitchen = busy_kitchen()
+  kitchen.ask("3", :order([steak, fries]))
+  kitchen.ask("3", :rush)
+  kitchen.wait(3)
+  expect kitchen.told("3").lines().last_items(4) == [
+    "0 rushed steak, fries",
+    "0 queued: begins in 0:02.00",
+    "2 steak: start sear",
+    "3 fries: start fry",
+  ]
+}
+
+test "a rushed table doesn't take a free place that a table which has begun is about to need" {
+  var kitchen = Kitchen.new()
+  kitchen.ask("1", :order([steak, fries]))
+  kitchen.ask("2", :order([fries]))
+  kitchen.ask("2", :rush)
+  kitchen.wait(4)
+  expect kitchen.told("1").ends_with("4 serve steak, fries")
+  expect kitchen.told("2").ends_with("0 rushed fries\n4 fries: start fry")
+}
+
+test "a rushed table waits on a pause that has a later step's place, and then goes first" {
+  var kitchen = busy_kitchen()
+  kitchen.ask("3", :order([steak, fries]))
+  kitchen.ask("1", :control(:pause, none))
+  kitchen.ask("3", :rush)
+  kitchen.wait(5)
+  kitchen.ask("1", :control(:resume, none))
+  expect kitchen.told("3").ends_with("0 rushed steak, fries\n5 queued: begins in 0:02.00")
+}
+
+test "a second rush doesn't take a free place that the first is booked for" {
+  var kitchen = Kitchen.new()
+  kitchen.ask("1", :order([steak]))
+  kitchen.ask("2", :order([steak, steak]))
+  kitchen.wait(1)
+  kitchen.ask("3", :order([steak]))
+  kitchen.ask("2", :rush)
+  kitchen.ask("3", :rush)
+  kitchen.wait(7)
+  expect kitchen.told("2").ends_with("8 serve steak, steak/2")
+  expect kitchen.told("3").ends_with("1 rushed steak\n8 steak: start sear")
+}
+
+test "once a rushed table is served, its next order isn't rushed" {
+  var kitchen = busy_kitchen()
+  kitchen.ask("2", :rush)
+  kitchen.ask("3", :order([fries]))
+  kitchen.ask("4", :order([fries]))
+  kitchen.wait(6)
+  kitchen.ask("2", :rush)
+  kitchen.ask("2", :order([fries]))
+  expect kitchen.told("2").lines().last_items(5) == [
+    "6 serve fries, salad",
+    "6 can't rush: the table has no open order",
+    "6 ordered fries",
+    "6 queued: begins in 0:06.00",
+    "6 fries: hold fry",
+  ]
+}
+
 // Each dish has up to three steps, which may need each other, and most of which need a place.
 fn random_menu(edit rng: random.Rng) -> List<Recipe> {
   stations: List<Station?> = [fryer, grill, grill, none]

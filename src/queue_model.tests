@@ -28,8 +28,13 @@ data Table {
   announced: Booking = :not_yet,
 }
 
-// `told` has every start, hold, wait and booking.
-pub type Model { now: Int = 0, tables: List<Table> = [], pub readonly told: List<Text> = [] }
+// `told` has every start, hold, wait and booking. `rushed` has open tables, first rushed first.
+pub type Model {
+  now: Int = 0,
+  tables: List<Table> = [],
+  rushed: List<Text> = [],
+  pub readonly told: List<Text> = [],
+}
 
 pub fn Model.new() -> Model { Model {} }
 
@@ -60,6 +65,7 @@ fn Model.tell(edit self, t: Int, words: Str) { @told.push("{@now} {@tables[t].na
 
 fn Model.prompt(edit self) {
   @tables.retain(table => table.jobs.any(job => job.is_live()))
+  @rushed.retain(name => @tables.any(table => table.name == name))
   for t in 0..@tables.size {
     if @tables[t].booking == :second(@now) { @tables[t].has_begun = true }
     if not @tables[t].has_begun { @announce_booking(t) }
@@ -126,7 +132,9 @@ fn Model.look_ahead(edit self) {
   // Even one step at a time, all that can be cooked is done within this.
   seconds = @tables.sum(table => table.work())
   var usage = stations_in_use(@tables.filter(table => table.has_begun), seconds)
-  for edit table in @tables {
+  others = @tables.map(table => table.name).filter(name => not @rushed.has(name))
+  for name in @rushed + others {
+    edit table = @tables.first_where(table => table.name == name) else panic("it's open")
     if table.has_begun { continue }
     table.booking = :waits_on_pause
     if table.jobs.any(job => job.is_live() and job.is_paused) { continue }
@@ -175,6 +183,7 @@ pub fn Model.ask(edit self, name: Str, action: Action) {
   match action {
     :order(recipes) => for recipe in recipes { table.add(recipe) }
     :control(control, dish) => table.control(control, dish)
+    :rush => if not table.has_begun and not @rushed.has(name) { @rushed.push(name) }
   }
 
   @look_ahead()

@@ -88,7 +88,7 @@ pub proof fn time_after_is_longest(steps: [Step], at: Int, from: Int) {
 pub type Control = pause | resume | cancel
 
 // A control without a dish's name is for the whole table.
-pub type Action = order(List<Recipe>) | control(Control, dish: Text?)
+pub type Action = order(List<Recipe>) | control(Control, dish: Text?) | rush
 
 // Requests are numbered from 0, so that one which is sent twice is carried out once.
 pub data Request { number: Size, table_name: Text, action: Action }
@@ -97,5 +97,6 @@ pub fn Request.wording(self) -> Text {
   match @action {
     :order(recipes) => "order {recipes.map(recipe => recipe.name).join(", ")}"
     :control(control, dish) => "{control.name} {dish else "everything"}"
+    :rush => "rush"
   }
 }
