@@ -103,6 +103,8 @@ fn Parser.happening(self, words: [Str]) -> Happening {
     ["order", table_name, _, ..] =>
       :request(table_name, :order(words[2..].map(dish => @recipe(dish))))
     ["order", ..] => fail expected("order TABLE DISH...")
+    ["rush", table_name] => :request(table_name, :rush)
+    ["rush", ..] => fail expected("rush TABLE")
     else => {
       what = fault(words)
       :fault(@target(words[1]), what)
@@ -122,7 +124,8 @@ fn fault(words: [Str]) -> Fault {
     ["skew", ..] => fail expected("skew SERVER OFFSET")
     ["drift", _, rate] => :drift(drift(rate))
     ["drift", ..] => fail expected("drift SERVER N%")
-    else => fail unexpected(words[0], "order, pause, resume, cancel, crash, isolate, skew or drift")
+    else =>
+      fail unexpected(words[0], "order, pause, resume, cancel, rush, crash, isolate, skew or drift")
   }
 }
 

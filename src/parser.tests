@@ -9,6 +9,7 @@ test "every kind of line is read, and cues are sorted without reordering ties" {
     step steak rest 1m30s after sear
     at 1m pause 7 steak
     at 1m cancel 7
+    at 1m rush 8
     at 0s order 7 steak
     at 2m crash leader for 30s
     at 3m isolate s5
@@ -27,6 +28,7 @@ test "every kind of line is read, and cues are sorted without reordering ties" {
       Cue { at: 0s, happening: :request("7", :order([steak])) },
       Cue { at: 1m, happening: :request("7", :control(:pause, "steak")) },
       Cue { at: 1m, happening: :request("7", :control(:cancel, none)) },
+      Cue { at: 1m, happening: :request("8", :rush) },
       Cue { at: 2m, happening: :fault(:leader, :crash(30s)) },
       Cue { at: 3m, happening: :fault(:server(4), :isolate(none)) },
       Cue { at: 4m, happening: :fault(:server(0), :skew(-3h)) },
@@ -115,7 +117,7 @@ test "a number of places is accepted just if it's from 1 to 1000" (drawn: i128) 
 const openings: List<Text> = [
   "", "at", "at 1s", "at 1s order", "at 1s cancel", "at 1s crash", "at 1s crash s1 for",
   "at 1s skew", "at 1s skew s1", "at 1s drift leader", "step", "step a c", "step a c 1s after",
-  "servers", "delay", "loss", "station", "step a c 1s on",
+  "servers", "delay", "loss", "station", "step a c 1s on", "at 1s rush",
 ]
 
 const odd_words: List<Text> = [
