@@ -160,8 +160,9 @@ fn random_menu(edit rng: random.Rng) -> List<Recipe> {
   })
 }
 
-// Half of them are orders.
-fn random_action(edit rng: random.Rng, menu: [Recipe]) -> Action {
+// Apart from any rushes, half of them are orders.
+fn random_action(edit rng: random.Rng, menu: [Recipe], may_rush: Bool) -> Action {
+  if may_rush and rng.chance(0.3) { return :rush }
   if rng.chance(0.5) {
     return :order(List.filled_by(rng.between(1, 2), _ => menu[rng.below(3)]))
   }
@@ -177,9 +178,10 @@ fn is_scheduling(prompt: Prompt) -> Bool {
 test "whatever the staff ask, the starts, holds, waits and bookings are the model's" (seed: u64) {
   var rng = random.new(seed), kitchen = Kitchen.new(), model = Model.new()
   menu = random_menu(edit rng)
+  may_rush = each(false, true)
   for request in 0..=20 {
     table_name = "{rng.below(6)}"
-    action = random_action(edit rng, menu)
+    action = random_action(edit rng, menu, may_rush)
     kitchen.ask(table_name, action)
     model.ask(table_name, action)
     seconds = if request == 20 { 60 } else { rng.below(3) }
@@ -191,10 +193,12 @@ test "whatever the staff ask, the starts, holds, waits and bookings are the mode
     .map(prompt => "{prompt.at.seconds()} {prompt.table_name()} {prompt.wording()}")
 }
 
+fn is_start_of(prompt: Prompt, table_name: Str) -> Bool {
+  prompt.table_name() == table_name and prompt.news is :timer(_, :started, _)
+}
+
 fn Kitchen.has_begun(self, table_name: Str) -> Bool {
-  @board.timeline.any(prompt => {
-    prompt.table_name() == table_name and prompt.news is :timer(_, :started, _)
-  })
+  @board.timeline.any(prompt => is_start_of(prompt, table_name))
 }
 
 // Returns the table's starts, waits and finishes, timed from the first of them.
@@ -210,10 +214,11 @@ fn Kitchen.cooking(self, table_name: Str) -> List<Text> {
 test "while begun tables are left alone, each cooks as it would in an empty kitchen" (seed: u64) {
   var rng = random.new(seed), kitchen = Kitchen.new(), asked = Map<Text, List<Action>>()
   menu = random_menu(edit rng)
+  may_rush = each(false, true)
   for _ in 0..30 {
     table_name = "{rng.below(10)}"
     if kitchen.has_begun(table_name) { continue }
-    action = random_action(edit rng, menu)
+    action = random_action(edit rng, menu, may_rush)
     kitchen.ask(table_name, action)
     asked.get_or_insert(table_name, []).push(action)
     kitchen.wait(rng.below(2))
@@ -239,4 +244,70 @@ test "while begun tables are left alone, each cooks as it would in an empty kitc
     while alone.board.is_counting_down() { alone.wait(1) }
     expect kitchen.cooking(table_name) == alone.cooking(table_name)
   }
+}
+
+// Returns when the cooks were last told that the table would begin, unless it waits on a pause.
+fn Kitchen.booked_for(self, table_name: Str) -> Duration? {
+  for _, prompt in reverse @board.timeline {
+    if prompt.news is :notice(:queued(name, wait)) and name == table_name {
+      return prompt.at + (try wait)
+    }
+  }
+
+  none
+}
+
+// Eight tables order, and then the staff ask for anything at all.
+fn crowded_kitchen(seed: u64) -> Kitchen {
+  var rng = random.new(seed), kitchen = Kitchen.new()
+  menu = random_menu(edit rng)
+  for number in 0..8 { kitchen.ask("{number}", :order([menu[rng.below(3)]])) }
+  for _ in 0..rng.below(20) {
+    kitchen.ask("{rng.below(8)}", random_action(edit rng, menu, may_rush: true))
+    kitchen.wait(rng.below(2))
+  }
+
+  kitchen
+}
+
+test "a rush never makes its table begin later than it was booked to" (seed: u64) {
+  before = crowded_kitchen(seed)
+  for number in 0..8 {
+    table_name = "{number}"
+    booked = before.booked_for(table_name) else continue
+    var kitchen = copy before
+    kitchen.ask(table_name, :rush)
+    while kitchen.board.now < booked { kitchen.wait(1) }
+    since = kitchen.board.timeline[before.board.timeline.size..]
+    if since[0].news is :notice(:refused(_, _)) { continue }
+    expect since.any(prompt => is_start_of(prompt, table_name))
+  }
+}
+
+test "rushing a table again, or having its rush in the log twice, changes nothing" (seed: u64) {
+  var once = crowded_kitchen(seed)
+  var again = copy once
+  first_repeat = once.next_request
+
+  // These are the rushes of tables that are still open, which are repeated last first.
+  var rushes = List<Frozen<Request>>()
+  for prompt in once.board.timeline {
+    match prompt.news {
+      :notice(:accepted(request, _)) if request.action is :rush => rushes.push(request)
+      :notice(:ready(table_name, _)) => rushes.retain(rush => rush.table_name != table_name)
+      else => {}
+    }
+  }
+
+  for rush in rushes.reversed() {
+    again.apply(:request(rush))
+    again.ask(rush.table_name, :rush)
+  }
+
+  once.wait(60)
+  again.wait(60)
+  expect again.board.timeline.size == once.board.timeline.size + rushes.size
+  expect once.board.timeline == again.board.timeline.filter(
+    prompt => not (prompt.answers() is some(number) and number >= first_repeat)
+  )
 }
