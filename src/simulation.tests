@@ -205,6 +205,36 @@ test "under chaos, no station is overfilled, and every table is served in the en
   check_places(history)
 }
 
+type QueuedTable = Int where 1 <= it <= 5
+type Rushes = List<QueuedTable> where it.size <= 6
+
+test "under chaos, each rush is answered once, and rushed tables are served first, in turn" (
+  rushes: Rushes,
+  servers: Servers,
+  loss: Loss,
+  seed: u64,
+) {
+  // The stock keeps every salad queued until all the servers have restarted. By then the first
+  // rushes are usually in a checkpoint, and the last only in the log.
+  var text = "{menu_with_stations}\nstep stock simmer 10h on counter\n"
+  text.add("servers {servers}\nloss {loss}%\nduplicates 30%\nat 0s order 0 stock\n")
+  for number in 1..=5 { text.add("at {number}s order {number} salad\n") }
+  for i, number in rushes { text.add("at {10 + i * 20}s rush {number}\n") }
+  for number in 1..=servers { text.add("at 112s crash s{number} for 1s\n") }
+  history = run(parser.parse(text + "at 2m cancel 0"), seed, 10s)
+  expect history.ending is :finished
+
+  rushed = rushes.map(number => "{number}")
+  expect tables_told(history, "rushed salad") == rushed
+  expect tables_told(history, "serve salad") == Set.of(rushed + ["1", "2", "3", "4", "5"]).keys()
+}
+
+fn tables_told(history: History, wording: Str) -> List<Text> {
+  shown(history)
+    .filter(((_, prompt)) => prompt.wording() == wording)
+    .map(((_, prompt)) => "{prompt.table_name()}")
+}
+
 test "a lone server that's cut off still prompts on time" {
   check_as_a_cook(play("servers 1\nat 3s order 7 steak\nat 4s isolate s1 for 20s"))
 }

@@ -32,19 +32,33 @@ while [ "$table" -lt 120 ]; do
   table=$((table + 1))
 done >> service
 
-timeout 20 "$PROGRAM" service --chaos 10m > timeline
-[ "$(grep -c '  serve ' timeline)" = 120 ]
-[ "$(grep 'queued: begins in' timeline | grep -vc 'begins in [01]:..\...$')" -gt 60 ]
+check_service() {
+  timeout 20 "$PROGRAM" service --chaos 10m > timeline
+  [ "$(grep -c '  serve ' timeline)" = 120 ]
+  [ "$(grep 'queued: begins in' timeline | grep -vc 'begins in [01]:..\...$')" -gt 60 ]
 
-# No table has more dishes than fit at once, so no step waits.
-[ "$(grep -c ': wait ' timeline)" = 0 ]
+  # No table has more dishes than fit at once, so no step waits.
+  [ "$(grep -c ': wait ' timeline)" = 0 ]
 
-# The burners fill up, and are never overfilled.
-most=$(awk '
-  / start (sauce|toast|simmer)$/ { if (++taken > most) most = taken }
-  / finish (sauce|toast|simmer)$/ { taken-- }
-  END { print most }' timeline)
-[ "$most" = 12 ]
+  # The burners fill up, and are never overfilled.
+  most=$(awk '
+    / start (sauce|toast|simmer)$/ { if (++taken > most) most = taken }
+    / finish (sauce|toast|simmer)$/ { taken-- }
+    END { print most }' timeline)
+  [ "$most" = 12 ]
+}
+
+check_service
+
+# All of that still holds when every third table is rushed, a minute after its order.
+table=0
+while [ "$table" -lt 120 ]; do
+  echo "at $((table * 2 + 1))m rush $table"
+  table=$((table + 3))
+done >> service
+
+check_service
+[ "$(grep -c '  rushed ' timeline)" -gt 30 ]
 
 # A thousand tables cook at once on the largest station, and a hundred more queue for it.
 printf 'station oven 1000\nstep pie bake 30m on oven\n' > banquet
