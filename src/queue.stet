@@ -49,20 +49,19 @@ pub fn Queue.look_ahead(edit self, asking_table: Text, tickets: Map<Text, Ticket
   claim every name: Text { @has(name) == (old self).has(name) }
 
   if @bookings.is_empty() { return }
+  for _, edit booking in @bookings { booking.was_changed = false }
 
   // While the last forecast stands, only a table that has just joined needs a booking.
-  is_afresh = @load is none
+  names: List<Text> = if @load is none { @booking_order() } else { [asking_table] }
   var load = @load.take() else @load_of_begun(tickets, board)
-  for name in @booking_order() {
-    edit booking = @bookings.get(name) else panic("the table is queued")
+  for name in names {
+    edit booking = @bookings.get(name) else continue
+    open = tickets.get(name) else panic("a queued table has an open order")
     was = booking.begins
-    if is_afresh or name == asking_table {
-      open = tickets.get(name) else panic("a queued table has an open order")
-      booking.begins = if open.has_paused_dish(board) {
-        none
-      } else {
-        load.book(plan(open, board), board.now)
-      }
+    booking.begins = if open.has_paused_dish(board) {
+      none
+    } else {
+      load.book(plan(open, board), board.now)
     }
 
     booking.was_changed = booking.begins != was
