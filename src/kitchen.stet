@@ -76,6 +76,17 @@ pub fn Kitchen.apply(edit self, command: Command) uses nothing {
     }
   }
 
+  // While a table is queued, it keeps the first rush that it has had since it opened.
+  claim every table_name: Text {
+    if @queue.has(table_name) {
+      @queue.rush_of(table_name) == match command {
+        :request(request) if request.number == old @next_request =>
+          (old self).rush_after(request, table_name)
+        else => (old @queue).rush_of(table_name)
+      }
+    }
+  }
+
   // A table stays on course, unless someone pauses a dish or orders it too late, or a step of it
   // finds its station full.
   claim every table_name: Text {
@@ -179,6 +190,10 @@ fn Kitchen.carry_out(edit self, request: Frozen<Request>) {
   claim every table_name: Text {
     @queue.has(table_name)
       == ((old @queue).has(table_name) or (old self).may_queue(request, table_name))
+  }
+
+  claim every table_name: Text {
+    @queue.rush_of(table_name) == (old self).rush_after(request, table_name)
   }
 
   claim every id, was in old @board.timers {

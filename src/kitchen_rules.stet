@@ -72,6 +72,17 @@ spec fn Kitchen.may_queue(self, request: Request, table_name: Text) -> Bool {
     }
 }
 
+// A table opens with no rush, and only its own first rush gives it one.
+spec fn Kitchen.rush_after(self, request: Request, table_name: Text) -> Size? {
+  if @may_queue(request, table_name) { return none }
+  was = @queue.rush_of(table_name)
+  is_rushed = request.action is :rush
+    and request.table_name == table_name
+    and @open_tickets.has(table_name)
+    and @queue.has(table_name)
+  if is_rushed and was is none { request.number } else { was }
+}
+
 // An order is too late if its table is cooking, and will be ready before one of its dishes could
 // be.
 spec fn Kitchen.is_in_time(self, recipes: [Recipe], table_name: Text) -> Bool {

@@ -19,9 +19,15 @@ pub type Queue {
 pub fn Queue.new() -> Queue { Queue {} }
 pub fn Queue.has(self, table_name: Text) -> Bool { @bookings.has(table_name) }
 
+// The number of the request that rushed the table, if it's queued and one did.
+pub spec fn Queue.rush_of(self, table_name: Text) -> Size? { (try @bookings.get(table_name)).rush }
+
 // The table expects to begin at once, until the queue looks ahead.
 pub fn Queue.join(edit self, table_name: Text, now: Duration) {
   claim every name: Text { @has(name) == (name == table_name or (old self).has(name)) }
+  claim every name: Text {
+    @rush_of(name) == if name == table_name { none } else { (old self).rush_of(name) }
+  }
 
   @bookings[table_name] = Booking { begins: now }
 }
@@ -29,6 +35,14 @@ pub fn Queue.join(edit self, table_name: Text, now: Duration) {
 // A table that's already rushed keeps its turn.
 pub fn Queue.rush(edit self, table_name: Text, request_number: Size) {
   claim every name: Text { @has(name) == (old self).has(name) }
+  claim every name: Text {
+    was = (old self).rush_of(name)
+    if name == table_name and was is none {
+      @rush_of(name) == request_number
+    } else {
+      @rush_of(name) == was
+    }
+  }
 
   edit booking = @bookings.get(table_name) else panic("only a queued table is rushed")
   booking.rush = booking.rush else request_number
@@ -37,6 +51,7 @@ pub fn Queue.rush(edit self, table_name: Text, request_number: Size) {
 // Lets out the tables whose time has come.
 pub fn Queue.release(edit self, now: Duration) {
   claim every name: Text { (old self).has(name) or not @has(name) }
+  claim every name: Text { @rush_of(name) == (old self).rush_of(name) or not @has(name) }
 
   @bookings.retain((_, booking) => not (booking.begins is some(time) and time <= now))
 }
@@ -47,6 +62,7 @@ pub fn Queue.forget_forecast(edit self) { @load = none }
 // Brings the bookings up to date after a request. The tickets are in order of age, oldest first.
 pub fn Queue.look_ahead(edit self, asking_table: Text, tickets: Map<Text, Ticket>, board: Board) {
   claim every name: Text { @has(name) == (old self).has(name) }
+  claim every name: Text { @rush_of(name) == (old self).rush_of(name) }
 
   if @bookings.is_empty() { return }
   for _, edit booking in @bookings { booking.was_changed = false }
