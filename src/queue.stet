@@ -89,6 +89,13 @@ pub fn Queue.look_ahead(edit self, asking_table: Text, tickets: Map<Text, Ticket
 // Rushed tables come first, in the order of their rushes, and then the others, oldest first. That's
 // all that a rush gains, as a table that began before its whole plan fitted would make a step wait.
 fn Queue.booking_order(self) -> List<Text> {
+  claim result.size == @bookings.size and every name, _ in @bookings { result.has(name) }
+  claim every i, name in result {
+    if @rush_of(name) is some(rush) {
+      every ahead in result[..i] { @rush_of(ahead) is some(earlier) and earlier <= rush }
+    }
+  }
+
   @bookings.entry_list()
     .sorted_by(entry => (entry.value.rush is none, entry.value.rush else 0))
     .map(entry => entry.key)
