@@ -88,3 +88,83 @@ These follow README.md or NOTES.md, but could hurt a user. Inputs 1 to 5 begin w
   wide text, CR LF, an empty file, a link, a folder, a full disk, and its own output as input.
 - 500 tables that order at once and are all rushed (5s), a dish of 2,000 steps, a station with 1,000
   places, and a table left paused through a service of 233h.
+
+## 2027-01-09, of d4320ed
+
+This review looked where the one above didn't, and found one more bug. The code is the same, so that
+one's bug still stands. Inputs are again for `tmp/main -`, with the default seed.
+
+### Bug: on an uneven network, one fast leader takes food off minutes early
+
+    delay 2ms 500ms
+    step lamb roast 1h
+    at 30s drift leader +100%
+    at 40s order 1 lamb
+
+**The right answer:** the lamb roasts for an hour, give or take a few seconds. The other two servers
+are up throughout with good clocks, and no packet is lost. So no other clock sets the pace (NOTES.md,
+rule 9), and README.md says that agreed time keeps theirs, "whoever leads". The network can keep up:
+without the `drift` line, the lamb is 0.02s early. README.md's figure of 1% is only for the default
+network, but the rule isn't. NOTES.md warns that round trips of over 0.8s, which some of these are,
+may lose agreed time, but not that they may gain it.
+
+**What it did:** s3 leads throughout, `finish roast` is shown at 56:08.71, or -271.86s late, and the
+exit code is 0. Seeds 1 to 10 are 231s to 294s early. The error grows with the step's length, and
+`servers 4` and `servers 9` do it too.
+
+| Longest delay | The leader's drift | How early, on seeds 1 to 10 |
+|-|-|-|
+| 400ms | +100% | under 1s |
+| 450ms | +100% | 61s to 80s |
+| 800ms | +100% | 818s to 869s, and a 4-minute step is 50s to 62s early |
+| 1s | +30% | 42s to 82s |
+
+A slow leader errs less, the other way. At 800ms and -50%, the lamb is 33s late, and it's under 1s
+late with no drift.
+
+### For the owner to decide
+
+These follow README.md or NOTES.md, but could hurt a user. Inputs 1 to 4 begin with these lines:
+
+    station grill 1
+    step chop sear 4m on grill
+    step pie bake 30m
+    step ribs prep 3m
+    step ribs char 10m on grill after prep
+    step brisket smoke 1h on grill
+
+1. **A pause of one second can cost a table an hour.** Try `at 5s order 1 ribs`,
+   `at 10s order 2 brisket`, `at 2m pause 1` and `at 2m1s resume 1`. The queue supposes that the pause
+   never ends, so the brisket takes the grill at once. The prepared ribs wait from 3:06 to 1:02:00.
+2. **Ordering dessert just before the main course is ready holds the main course back.** Try
+   `at 5s order 1 chop` and `at 4m order 1 pie`. The chop is done at 4:05, and is served at 34:00.
+3. **Canceling a whole table can tell the cooks to serve it.** Try `at 5s order 1 chop chop` and
+   `at 6m cancel 1`. The answer is `canceled chop/2`, and then comes `serve chop`. The first chop is
+   cooked, so it can't be canceled by name either.
+4. **A forgotten pause leaves other tables unserved, with exit code 0.** Try `at 5s order 1 chop`,
+   `at 10s order 2 chop` and `at 1m pause 1`. The summary does name both tables.
+5. **With one of three servers down, one slow clock overcooks food.** With `step egg boil 60s`,
+   `at 3s crash s3`, `at 4s drift leader -90%` and `at 5s order 1 egg`, it boils for 10 minutes.
+6. **A very slow clock can win election after election, though the other server's is good.** Try
+   `servers 2`, `delay 300ms 400ms`, `step egg boil 60s`, `at 15s drift leader -95%` and
+   `at 20s order 1 egg`. There are 100 elections, and the egg boils for 28 minutes, where the bad
+   clock alone would take 20. With the clock stopped altogether, a good leader takes over.
+7. **Each restart of a follower lets a fast leader gain over half a second.** Take the bug's input
+   without its `delay` line, and add `at 1m crash s2 for 0s`, and so on for each minute up to 59. The
+   lamb is 40s early, though a majority with good clocks are up for all but about a second.
+8. **A failover can cost far more than README.md's "a second or two".** With three servers and one
+   `crash leader`, over 200 seeds, a step was up to 3s late on the default network, 14s late with
+   `loss 20%`, and 22s late with `delay 400ms 400ms`, where the median was 7s.
+
+### What else was tried, and was right
+
+- The tickets' promises that old scenarios print the same, against builds from before each ticket:
+  2,000 random runs with no rush, 2,000 with no stations, and 2,000 with one server. All had random
+  faults, and each printed the same timeline, with the same exit code.
+- A leader's drift from -100% to +100% over an hour, on 3, 4 and 9 servers, with delays of up to
+  0.4s, 10% loss, or every packet doubled. All were within 5s. So was a clock that's set every second.
+- 3,000 runs in which a minority drift, crash and are cut off, on slow and lossy networks. None was
+  more than 1.3s early. 6,000 with one good clock in a bare majority, on such networks, all served.
+- Nine servers for 239h, with all up or four down (under 30s and 1.8 GB), a week's service with and
+  without `--chaos 1m` (10s), a banquet of 450 dishes, and 120 tables queued behind one pause.
+- The extremes of `--chaos` and `--seed`, tiny drifts and skews, and README.md's sample output.
