@@ -187,6 +187,44 @@ test "an old leader's uncommitted commands are replaced, and it catches up" {
   expect cluster.commands(0) == List.filled_by(250, i => i + 4)
 }
 
+// Delivers the messages that are in flight among these servers, and then the answers to them.
+fn Cluster.round_trip(edit self, connected: [Int]) {
+  for _ in 0..2 {
+    for message in replace(edit @in_flight, []) {
+      if connected.has(message.from) and connected.has(message.to) { @deliver(message) }
+    }
+  }
+}
+
+type StaleEntries = Int where 0 <= it <= 30
+type MissedEntries = Int where 0 <= it <= 1000
+
+test "two round trips bring any follower up to date, whatever it has missed or has to drop" (
+  stale: StaleEntries,
+  missed: MissedEntries,
+  has_restarted: Bool,
+  is_leader_new: Bool,
+) {
+  // Server 0 leads, and is cut off while the others go on.
+  var cluster = Cluster.new(3)
+  cluster.elect(0, [0, 1, 2])
+  for _ in 0..stale { cluster.propose(0) }
+  cluster.elect(1, [1, 2])
+  for _ in 0..missed {
+    cluster.propose(1)
+    cluster.settle([1, 2])
+  }
+
+  if has_restarted { cluster.restart(0) }
+  if is_leader_new { cluster.elect(2, [1, 2]) }
+
+  // From here on, the leader can commit nothing without it.
+  leader = if is_leader_new { 2 } else { 1 }
+  cluster.propose(leader)
+  for _ in 0..2 { cluster.round_trip([0, leader]) }
+  expect cluster.commands(leader).last() == cluster.proposals
+}
+
 test "half of an even cluster can't commit" {
   var cluster = Cluster.new(4)
   cluster.elect(0, [0, 1, 2])

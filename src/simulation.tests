@@ -623,6 +623,39 @@ test "with no drift, uneven delays and followers' outages never change a leader'
   }
 }
 
+type ShortDelay = Int where 0 <= it <= 150
+
+test "a bare majority keeps time, however long some of it was away" (
+  servers: ThreeOrMore,
+  first_away: Seat,
+  is_crash: Bool,
+  outage: Minutes,
+  delay: ShortDelay,
+  seed: u64,
+) {
+  var world = World.drawn(servers, :usual, seed)
+  ids = world.settled_servers()
+  conditions = scenario.Conditions { shortest_delay: delay * 1ms, longest_delay: delay * 1ms }
+  world.network = Network.new<Packet>(conditions, seed)
+
+  // One minority fails just as another returns. Either may have the leader.
+  minority = (servers - 1) / 2
+  away = List.filled_by(2 * minority, i => ids[(first_away + i) % servers])
+  length = outage * 1m
+  for id in away[..minority] {
+    world.strike(:server(id), if is_crash { :crash(length) } else { :isolate(length) })
+  }
+
+  world.wait(length)
+  for id in away[minority..] { world.strike(:server(id), :crash(none)) }
+
+  // An election's time isn't made up, so this counts from when there's a leader.
+  while world.leader() is none { world.step() }
+  lag = world.lag()
+  world.wait(10s)
+  expect world.lag() - lag <= 2s
+}
+
 type BadClocks = List<ClockRate> where 1 <= it.size <= 4
 
 test "a minority's bad clocks cost a good leader nothing, even if they're most of its followers" (
