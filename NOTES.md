@@ -26,7 +26,8 @@
    steps has to wait for a place at a station.
 8. While a majority of the servers are up and in touch, and one of them has a good clock, the
    kitchen gets a leader and its timers go on.
-9. While a majority have good clocks and are in touch, no other clock sets the pace of the cooking.
+9. While a majority with good clocks are up and in touch, the cooking keeps their pace, however long
+   one of them was away. No other clock sets it.
 10. No station ever has more steps on it than it has places, through any pause, cancellation, crash
     or replay.
 11. So long as staff don't pause, cancel or add to any table that has begun, every table cooks, once
@@ -37,6 +38,8 @@
 ## Other rules
 - Time without a leader isn't made up afterward. Agreed time stands still until a new leader counts
   again, so a failover makes running timers late.
+- A server that returns is up to date within two round trips of hearing from the leader, unless
+  packets are lost. All that it missed comes in one packet, which is no slower for being large.
 - A new leader may count the lap in which it was elected, which is at most 100ms.
 - Lateness is in true time, and each prompt is measured from its own cause, so one failover isn't
   charged to every later prompt.

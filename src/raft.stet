@@ -8,7 +8,9 @@ import ./agreement/protocol { State, leads_to }
 
 const heartbeat_interval = 200ms
 const shortest_election_timeout = 1s  // Each timeout is drawn from this up to twice this.
-const entries_per_message = 100
+
+// A follower may be down, so it's sent at most this many entries unless it has just answered.
+const entries_per_heartbeat = 100
 
 pub type ServerId = Size
 pub type Term = Size
@@ -368,17 +370,19 @@ fn Node.send_to_followers(edit self) {
   @countdown = heartbeat_interval
   @loyalty = shortest_election_timeout
   for peer in 0..@cluster_size {
-    if peer != @id { @send_entries(peer) }
+    if peer != @id { @send_entries(peer, at_most: entries_per_heartbeat) }
   }
 }
 
 // Entries are sent again until they're acknowledged, so a lost message needs no timer of its own.
-fn Node.send_entries(edit self, peer: ServerId) {
+// With no limit it sends all that the follower lacks, since commits may be waiting for that one.
+fn Node.send_entries(edit self, peer: ServerId, at_most: Size? = none) {
   claim obeys(old self, self)
 
   :leader(followers) = @role else panic("only a leader sends entries")
   next = followers[peer].next
-  entries = copy @saved.log[next..].first_items(entries_per_message)
+  lacking = @saved.log[next..]
+  entries = copy lacking.first_items(at_most else lacking.size)
   @send(peer, :append(@prefix(next), entries, @committed))
 }
 
@@ -444,7 +448,8 @@ fn Node.follow(edit self, leader: ServerId, after: Prefix, entries: [Entry<C>], 
   @loyalty = shortest_election_timeout
   prove obeys(old self, self)
   if after.size > @saved.log.size or @prefix(after.size) != after {
-    @send(leader, :mismatched(min(after.size - 1, @saved.log.size)))
+    // Every leader has what's committed, so there's no need to search for where the logs part.
+    @send(leader, :mismatched(retry_from: @committed))
     return
   }
 

@@ -245,20 +245,20 @@ test "a leader's commits don't cover a follower's entries past those that it sen
 test "an earlier term's entry isn't committed just because a majority has it" {
   var cluster = Cluster.new(3)
   cluster.elect(0, [0, 1, 2])
-  for _ in 0..entries_per_message { cluster.propose(0) }
+  for _ in 0..entries_per_heartbeat { cluster.propose(0) }
   cluster.settle([0])
   cluster.restart(0)
   cluster.stand(0)
-  while cluster.nodes[1].saved.log.size <= entries_per_message {
-    message = cluster.in_flight.remove(0)
-    if message.to != 2 { cluster.deliver(message) }
-  }
+  for _ in 0..2 { cluster.round_trip([0, 1]) }
 
-  // Server 1 acknowledges the old commands, and hasn't yet been sent the new term's opening entry.
-  cluster.deliver(cluster.in_flight.remove(0))
-  expect cluster.commands(0).is_empty()
+  // What would bring server 1 up to date is lost. It acknowledges a heartbeat of old commands, and
+  // hasn't yet had the new term's opening entry.
+  cluster.in_flight.clear()
+  cluster.time_out(0)
+  cluster.round_trip([0, 1])
+  expect cluster.nodes[1].saved.log.size >= entries_per_heartbeat and cluster.commands(0).is_empty()
   cluster.settle([0, 1])
-  expect cluster.commands(0).size == entries_per_message
+  expect cluster.commands(0).size == entries_per_heartbeat
 }
 
 type ClusterSize = Int where 2 <= it <= 5
