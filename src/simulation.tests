@@ -580,6 +580,13 @@ test "a drift of a few percent doesn't add up over a long step" {
   expect (true_length(history, 0) - 20m).abs() <= 17s
 }
 
+test "on an uneven network, a fast leader neither takes the lamb off early nor leaves it on" {
+  (delays, drift) = each(("2ms 500ms", "+100%"), ("2ms 800ms", "+100%"), ("2ms 1s", "+30%"))
+  faults = "at 30s drift leader {drift}\nat 40s order 1 lamb"
+  history = play("delay {delays}\nstep lamb roast 1h\n{faults}", u64(each(1..=3)))
+  expect (true_length(history, 0) - 1h).abs() <= 36s + 5s
+}
+
 test "on a bad network too, agreed time keeps the majority's pace" (clock: ClockRate, seed: u64) {
   var world = World.drawn(3, :lossy, seed)
   world.strike(:server(world.settled_servers()[0]), clock.fault())
