@@ -476,10 +476,18 @@ fn Weather.conditions(self) -> scenario.Conditions {
 }
 
 fn World.drawn(servers: scenario.ClusterSize, weather: Weather, seed: u64) -> World {
+  World.on_network(servers, weather.conditions(), seed)
+}
+
+fn World.on_network(
+  servers: scenario.ClusterSize,
+  conditions: scenario.Conditions,
+  seed: u64,
+) -> World {
   var rng = random.new(seed)
   World {
     machines: List.filled_by(servers, id => Machine.new(id, servers, rng.next())),
-    network: Network.new<Packet>(weather.conditions(), rng.next()),
+    network: Network.new<Packet>(conditions, rng.next()),
     chaos: none,
     screen: Screen.new(servers),
   }
@@ -539,39 +547,80 @@ type ThreeOrMore = Int where 3 <= it <= 9
 data RateChange { seat: Seat?, clock: ClockRate, held: Seconds }
 type RateChanges = List<RateChange> where 1 <= it.size <= 5
 
-test "agreed time keeps the pace of a majority's good clocks, however the others run" (
-  servers: ThreeOrMore,
-  changes: RateChanges,
-  seed: u64,
-) {
-  var world = World.drawn(servers, :usual, seed), bad_clocks = List<ServerId>(), lines = 0
-  _ = world.settled_servers()
-  start = world.now
-  var least_lag = world.lag(), most_lag = world.lag()
+// Checks that no step could be early by more than 1% plus 5s for each change, nor that late.
+fn World.check_pace(edit self, changes: [RateChange], may_be_late: Bool = false) {
+  servers = @machines.size
+  var bad_clocks = List<ServerId>(), lines = 0
+  _ = @settled_servers()
+  start = @now
+  var least_lag = @lag(), most_lag = @lag()
   for i, change in changes {
-    id = change.seat.map(seat => seat % servers) else world.leader() else 0
+    id = change.seat.map(seat => seat % servers) else @leader() else 0
     bad_clocks.retain(other => other != id)
     bad_clocks.push(id)
 
     // The clock that has been bad the longest is mended, if the good ones would lose their
     // majority.
     if 2 * bad_clocks.size >= servers {
-      world.strike(:server(bad_clocks.remove(0)), :drift(0))
+      @strike(:server(bad_clocks.remove(0)), :drift(0))
       lines += 1
     }
 
-    world.strike(:server(id), change.clock.fault())
+    @strike(:server(id), change.clock.fault())
     lines += 1
 
     // A step could begin and end at any two of these moments.
-    end = world.now + change.held * 1s + (if i == changes.size - 1 { 1m } else { 0s })
-    while world.now < end {
-      world.step()
-      least_lag = min(least_lag, world.lag())
-      most_lag = max(most_lag, world.lag())
-      expect most_lag - least_lag <= (world.now - start) / 100 + lines * 5s
+    end = @now + change.held * 1s + (if i == changes.size - 1 { 3m } else { 0s })
+    while @now < end {
+      @step()
+      least_lag = min(least_lag, @lag())
+      most_lag = max(most_lag, @lag())
+      allowed = (@now - start) / 100 + lines * 5s
+      expect most_lag - @lag() <= allowed
+      expect may_be_late or @lag() - least_lag <= allowed
     }
   }
+}
+
+test "agreed time keeps the pace of a majority's good clocks, however the others run" (
+  servers: ThreeOrMore,
+  changes: RateChanges,
+  seed: u64,
+) {
+  var world = World.drawn(servers, :usual, seed)
+  world.check_pace(changes)
+}
+
+type UpTo800 = Int where 0 <= it <= 800
+type UpTo1000 = Int where 0 <= it <= 1000
+type Haste = Int where 1 <= it <= 1_000_000
+
+fn delays_between(one: Int, other: Int) -> scenario.Conditions {
+  scenario.Conditions {
+    shortest_delay: min(one, other) * 1ms,
+    longest_delay: max(one, other) * 1ms,
+  }
+}
+
+// The shortest delay stops at 800ms, as a network that's much slower elects nobody.
+test "with delays of up to 1s, no minority's clocks make a step early" (
+  servers: ThreeOrMore,
+  delays: (UpTo800, UpTo1000),
+  changes: RateChanges,
+  seed: u64,
+) {
+  var world = World.on_network(servers, delays_between(delays.0, delays.1), seed)
+  world.check_pace(changes, may_be_late: true)
+}
+
+test "with delays of up to 800ms, a fast leader makes no step early or late" (
+  servers: ThreeOrMore,
+  delays: (UpTo800, UpTo800),
+  drift: Haste,
+  seed: u64,
+) {
+  var world = World.on_network(servers, delays_between(delays.0, delays.1), seed)
+  world.check_pace([RateChange { seat: none, clock: :drifting(drift), held: 0 }])
 }
 
 test "a drift of a few percent doesn't add up over a long step" {

@@ -1,3 +1,6 @@
+import ./network { Network }
+import ./scenario { Conditions }
+
 // A leader and its followers, whose reports arrive at once.
 type Room { keepers: List<Timekeeper> }
 
@@ -30,6 +33,31 @@ test "a majority overrules its leader" {
   rate = each(0, 10, 98, 102, 200, 500)
   expect seconds_in_a_minute(3, [rate, 100, 100]) == 60
   expect seconds_in_a_minute(5, [rate, 100, each(0, 50, 200), 100, 100]) == 60
+}
+
+type Rate = Int where 0 <= it <= 200
+type Delay = Int where 0 <= it <= 1000
+
+test "reports that are up to 1s late put a leader no further ahead as time goes on" (
+  rate: Rate,
+  longest_delay: Delay,
+  seed: u64,
+) {
+  conditions = Conditions { shortest_delay: 0s, longest_delay: longest_delay * 1ms }
+  var keepers = Room.new(3).keepers, network = Network.new<ClockReport>(conditions, seed)
+  var counted = 0s
+  for lap in 1..=30m / 20ms {
+    now = lap * 20ms
+    counted += keepers[0].count(20ms * rate / 100, is_leader: true)
+    expect counted - now <= 4s
+    for id in 1..3 {
+      keepers[id].report_to(0)
+      _ = keepers[id].count(20ms, is_leader: false)
+      if keepers[id].take_report() is some(report) { network.send(now, report) }
+    }
+
+    while network.next_by(now) is some((_, report)) { keepers[0].hear(report) }
+  }
 }
 
 test "half of the servers can't, nor can a majority that's out in both directions" {
