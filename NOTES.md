@@ -45,8 +45,9 @@
   charged to every later prompt.
 - Pauses and cancellations act on a dish or a whole table, and never on a single step.
 - A leader with a bad clock is corrected, and usually stays leader. That begins once it's half a
-  second out, and the half second isn't won back. Each change of drift can cost up to about 3s,
-  even under a good leader, since a clock that has been mended is still remembered as up to 2s out.
+  second out, and the half second isn't won back. Each change of drift can cost up to about 4s,
+  even under a good leader, since a clock that has been mended is still remembered as up to 2s ahead
+  or 3s behind.
 - A majority of bad clocks that are all fast, or all slow, overrule a good leader, since nobody can
   tell that from a bad leader. A clock at under a sixth of the leader's rate has no say.
 - A leader takes no requests once its time has stood still for a second of a follower's, so that it

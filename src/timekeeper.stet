@@ -11,8 +11,13 @@ const report_interval = 200ms
 // A follower can seem this far out just because its reports were delayed by different amounts.
 const slack = 500ms
 
+// One report can be this much longer on its way than the last, on the slowest network that works.
+const longest_delay = 1s
+
 // Any more is forgotten, or a clock that had been bad for an hour would be misjudged for an hour.
+// A lag has room for a delayed report too, as a fast leader gains whatever it forgets of one.
 const largest_lead = 2s
+const largest_lag = largest_lead + longest_delay
 
 // No stopwatch measures more than five times the true time, even if its clock keeps being set. So
 // one that's slower than the leader's by more than this factor is surely bad, and has no say.
@@ -64,7 +69,10 @@ pub fn Timekeeper.hear(edit self, report: ClockReport) {
     if (report.boot, report.uptime) <= (was.latest.boot, was.latest.uptime) { return }
     theirs = report.uptime - was.latest.uptime
     ours = @uptime - was.heard_at
-    if report.boot == was.latest.boot and ours <= largest_credible_ratio * theirs {
+    if report.boot == was.latest.boot
+        and ours <= largest_credible_ratio * (theirs + longest_delay) {
+      // Either this report was delayed or its clock has no say. A later one will tell which.
+      if ours > largest_credible_ratio * theirs { return }
       witness.lead = remembered(was.lead + theirs - ours)
     }
   }
@@ -78,7 +86,7 @@ pub fn Timekeeper.is_stuck(self) -> Bool {
   @reports_this_tick.any((_, reports) => reports >= reports_when_stuck)
 }
 
-fn remembered(lead: Duration) -> Duration { lead.clamp(-largest_lead, largest_lead) }
+fn remembered(lead: Duration) -> Duration { lead.clamp(-largest_lag, largest_lead) }
 
 // Returns how much time to count for a lap of this server's own clock.
 pub fn Timekeeper.corrected(self, lap: Duration) -> Duration {
