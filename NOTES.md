@@ -48,6 +48,8 @@
   second out, and the half second isn't won back. Each change of drift can cost up to about 4s,
   even under a good leader, since a clock that has been mended is still remembered as up to 2s ahead
   or 3s behind.
+- Time that a leader loses while it waits for commits counts against what it had gained, so a fast
+  one isn't held back for it twice.
 - A majority of bad clocks that are all fast, or all slow, overrule a good leader, since nobody can
   tell that from a bad leader. A clock at under a sixth of the leader's rate has no say.
 - A leader takes no requests once its time has stood still for a second of a follower's, so that it

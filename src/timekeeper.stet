@@ -133,3 +133,11 @@ pub fn Timekeeper.count(edit self, lap: Duration, is_leader: Bool) -> Duration {
 
   counted
 }
+
+// Call this with time that was counted but couldn't be logged, so that a fast leader isn't held
+// back for it as well. It makes no follower seem ahead, since lost time isn't made up.
+pub fn Timekeeper.discount(edit self, lost: Duration) {
+  for _, edit witness in @witnesses {
+    if witness.lead < 0s { witness.lead = min(witness.lead + lost, 0s) }
+  }
+}

@@ -76,6 +76,14 @@ test "a clock that has been mended is soon trusted again" {
   expect (room.run(1m, [200, 100, 100]) - 1m).abs() <= 3s
 }
 
+test "time that wasn't logged excuses a fast leader, but isn't made up by a good one" {
+  (rate, next_minute) = each((200, 60500ms), (100, 60s))
+  var room = Room.new(3)
+  _ = room.run(1m, [rate, 100, 100])
+  room.keepers[0].discount(10s)
+  expect (room.run(1m, [rate, 100, 100]) - next_minute).abs() <= 100ms
+}
+
 test "a follower's restart isn't taken for a slow clock, and it has its say afterward" {
   var room = Room.new(3)
   _ = room.run(300ms, [100, 100, 100])
