@@ -55,8 +55,11 @@
 - A leader takes no requests once its time has stood still for a second of a follower's, so that it
   falls silent and is replaced.
 - A clock that's set forward by 80ms or less looks like time passing, and is treated as drift.
+- Each server is set up with the network's shortest round trip. A leader may have ten entries
+  uncommitted, and one more for each 100ms of that. Time that passes while it has so many is lost.
 - Apart from drift, a step can end up to 1.1s early for each time that it's started or resumed. That
-  takes a slow commit, since a leader may have ten entries uncommitted. Usually it's under 0.2s.
+  takes a slow commit, and on the default network it's usually under 0.2s. A step with no more left
+  than 1s and the shortest round trip can lose all of that.
 - A step starts at the last moment that doesn't delay its table. One that could start sooner is
   announced as held, once. Cooks are unlimited, and so are steps that name no station.
 - A step takes one place at its station from its start until it finishes or is dropped, and keeps it
@@ -96,8 +99,10 @@
   when the first server applies its entry.
 - A crash keeps a server's log, term, vote, last checkpoint and count of restarts. Disks never fail.
 - A fault that's meant for the leader does nothing if there's none, and the timeline says so.
-- Elections time out after 1s to 2s, so the first leader comes about then, and a network with round
-  trips of over 0.8s may lose agreed time, or elect nobody.
+- Elections time out after 1s to 2s, so the first leader comes about then. A network with round
+  trips of over 1s is slow to elect one, and may elect nobody.
+- Delays that vary by more than 0.4s may lose agreed time. From 2ms to 800ms that's under 0.1%, or
+  about 2% under a leader at half speed. From 2ms to 1s it's up to about 2%, or 7% under that leader.
 - A server whose clock has stopped stands for election when one that's behind it nudges it, so that
   failover can take two elections and about 10s, or longer if packets are lost.
 - Of an even number of prompts, the summary's median is the later of the middle two.

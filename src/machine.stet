@@ -20,19 +20,26 @@ type Power = on(Server) | off(Disk, until: Duration)
 pub type Machine {
   id: ServerId,
   cluster_size: Size,
+  shortest_round_trip: Duration,
   clock: FaultyClock = FaultyClock {},
   rng: random.Rng,  // This gives each boot its own election timeouts.
   power: Power,
   isolated_until: Duration? = none,
 }
 
-pub fn Machine.new(id: ServerId, cluster_size: Size, seed: u64) -> Machine {
-  clock = FaultyClock {}
+pub fn Machine.new(
+  id: ServerId,
+  cluster_size: Size,
+  shortest_round_trip: Duration,
+  seed: u64,
+) -> Machine {
+  reading = FaultyClock {}.reading(0s)
   Machine {
     id,
     cluster_size,
+    shortest_round_trip,
     rng: random.new(seed),
-    power: :on(Server.boot(id, cluster_size, Disk.new(), clock.reading(0s), seed)),
+    power: :on(Server.boot(id, cluster_size, shortest_round_trip, Disk.new(), reading, seed)),
   }
 }
 
@@ -68,7 +75,8 @@ pub fn Machine.restart_if_due(edit self, now: Duration) -> Bool {
   :off(disk, until) = edit @power else return false
   if now < until { return false }
   kept = replace(edit disk, Disk.new())
-  @power = :on(Server.boot(@id, @cluster_size, kept, @clock.reading(now), @rng.next()))
+  reading = @clock.reading(now)
+  @power = :on(Server.boot(@id, @cluster_size, @shortest_round_trip, kept, reading, @rng.next()))
   true
 }
 

@@ -19,6 +19,8 @@ pub data Conditions {
   duplicates: Probability = 0.0,
 } where 0s <= shortest_delay <= longest_delay
 
+pub fn Conditions.shortest_round_trip(self) -> Duration { 2 * @shortest_delay }
+
 pub type Target = leader | server(ServerId)
 
 // A crash or an isolation without a length lasts for good.

@@ -8,8 +8,9 @@ import ./stopwatch { Stopwatch, time_between }
 import ./timekeeper { ClockReport, Timekeeper }
 import ./timers { extends }
 
-// A leader adds nothing while this many entries are uncommitted. Otherwise one that was cut off
-// could pile up minutes of ticks, and a step would start and expire as they were committed at once.
+// A leader adds nothing while this many entries are uncommitted, beyond the ticks in the network's
+// shortest round trip. Otherwise one that was cut off could pile up minutes of ticks, and a step
+// would start and expire as they were committed at once.
 const longest_backlog = 10
 
 // The kitchen is saved after this many entries or more, so that a restart needn't replay them all.
@@ -65,6 +66,7 @@ spec data Tenure { inherited: Int = 0, counted: Int = 0 }
 
 pub type Server {
   pub readonly node: Node<Command>,
+  pub readonly shortest_round_trip: Duration,  // No commit can be quicker than this.
   stopwatch: Stopwatch,
   timekeeper: Timekeeper,
   unlogged: Duration = 0s,  // Time that this leader has counted, but that isn't yet a whole tick.
@@ -90,12 +92,14 @@ pub type Server {
     }
   }
 
-  // A leader never adds an eleventh uncommitted entry, which limits how early a step can end.
+  // A leader never adds an eleventh uncommitted entry, apart from one for each 100ms that every
+  // commit has to take. That limits how early a step can end.
+  claim every method { @shortest_round_trip == old @shortest_round_trip }
   claim every method {
     if (old @node).is_leader()
         and @node.is_leader()
         and @node.saved.log.size > old @node.saved.log.size {
-      @node.saved.log.size - old @node.committed <= 10
+      @node.saved.log.size - old @node.committed <= 10 + @shortest_round_trip / 100ms
     }
   }
 
@@ -130,6 +134,7 @@ spec fn Server.tenure_if_leading(self) -> Tenure {
 pub fn Server.boot(
   id: ServerId,
   cluster_size: Size,
+  shortest_round_trip: Duration,
   take disk: Disk,
   clock: Moment,
   seed: u64,
@@ -139,6 +144,7 @@ pub fn Server.boot(
   Disk { saved, checkpoint, boots } = take disk
   Server {
     node: Node.new(id, cluster_size, saved, seed, committed: checkpoint.applied),
+    shortest_round_trip,
     stopwatch: Stopwatch.new(clock),
     timekeeper: Timekeeper.new(id, cluster_size, boot: boots),
     replica: checkpoint,
@@ -227,7 +233,8 @@ fn Server.has_request(self, number: Size) -> Bool {
 }
 
 fn Server.can_append(self) -> Bool {
-  @node.is_leader() and @node.saved.log.size - @node.committed < longest_backlog
+  uncommitted = @node.saved.log.size - @node.committed
+  @node.is_leader() and uncommitted < longest_backlog + @shortest_round_trip / tick
 }
 
 fn apply_committed(node: Node<Command>, edit replica: Replica, edit checkpoint: Replica) {

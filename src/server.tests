@@ -5,11 +5,11 @@ type Rack { servers: List<Server>, now: Duration = 0s }
 
 fn clock_of(id: Int, now: Duration) -> Moment { Moment.epoch() + id * 5h + now }
 
-fn Rack.new(size: Size) -> Rack {
+fn Rack.new(size: Size, shortest_round_trip: Duration = 0s) -> Rack {
   Rack {
     servers: List.filled_by(
       size,
-      id => Server.boot(id, size, Disk.new(), clock_of(id, 0s), u64(id)),
+      id => Server.boot(id, size, shortest_round_trip, Disk.new(), clock_of(id, 0s), u64(id)),
     ),
   }
 }
@@ -58,19 +58,20 @@ test "a new leader goes on from the log, though its clock is hours from the old 
   expect others.all(id => 7s < rack.agreed_time(id) - before <= 9s)
 }
 
-test "a leader that's cut off piles up no more than a second" {
-  var rack = Rack.new(3)
+test "a leader that's cut off piles up no more than a second, and the shortest round trip" {
+  (shortest_round_trip, piled_up) = each((0s, 1s), (99ms, 1s), (1600ms, 2600ms))
+  var rack = Rack.new(3, shortest_round_trip)
   rack.run(3s, [0, 1, 2])
   leader = rack.leader()
   logged = rack.servers[leader].node.saved.log.size
   rack.run(1m, [])
-  expect (rack.servers[leader].node.saved.log.size - logged) * tick == 1s
+  expect (rack.servers[leader].node.saved.log.size - logged) * tick == piled_up
 }
 
 test "a restarted server knows that the entries in its checkpoint are committed" {
   var rack = Rack.new(1)
   rack.run(70s, [0])
-  restarted = Server.boot(0, 1, rack.servers[0].crash(), clock_of(0, rack.now), 1)
+  restarted = Server.boot(0, 1, 0s, rack.servers[0].crash(), clock_of(0, rack.now), 1)
   expect restarted.replica.applied == 600 and restarted.node.committed == 600
 }
 
@@ -84,7 +85,7 @@ test "a restart rebuilds the same timeline from the checkpoint and the log" {
   timeline = copy rack.servers[0].kitchen().board.timeline
   expect timeline.last()?.wording() == "serve rice"
 
-  rack.servers[0] = Server.boot(0, 1, rack.servers[0].crash(), clock_of(0, rack.now), 1)
+  rack.servers[0] = Server.boot(0, 1, 0s, rack.servers[0].crash(), clock_of(0, rack.now), 1)
   expect rack.servers[0].kitchen().board.timeline.last()?.wording() == "rice: start boil"
   rack.run(3s, [0])
   expect rack.servers[0].kitchen().board.timeline == timeline

@@ -6,7 +6,7 @@ import ./machine { Machine }
 import ./network { Network }
 import ./raft { ServerId, Term }
 import ./requests { Request }
-import ./scenario { Cue, Fault, Scenario, Target, longest_run }
+import ./scenario { Conditions, Cue, Fault, Scenario, Target, longest_run }
 import ./screen { Screen }
 import ./server { Message }
 import ./stopwatch
@@ -44,7 +44,7 @@ pub fn run(scenario: Scenario, seed: u64, chaos_interval: Interval? = none) -> H
 
   var rng = random.new(seed)
   var world = World {
-    machines: List.filled_by(scenario.servers, id => Machine.new(id, scenario.servers, rng.next())),
+    machines: new_machines(scenario.servers, scenario.network, edit rng),
     network: Network.new<Packet>(scenario.network, rng.next()),
     chaos: chaos_interval.map(interval => Chaos.new(interval, scenario.servers, rng.next())),
     screen: Screen.new(scenario.servers),
@@ -64,6 +64,10 @@ pub fn run(scenario: Scenario, seed: u64, chaos_interval: Interval? = none) -> H
     ended_at: world.now,
     agreed_time: world.agreed_time,
   }
+}
+
+fn new_machines(servers: Size, network: Conditions, edit rng: random.Rng) -> List<Machine> {
+  List.filled_by(servers, id => Machine.new(id, servers, network.shortest_round_trip(), rng.next()))
 }
 
 fn World.has_work(self) -> Bool { @terminal.is_waiting() or @is_cooking }

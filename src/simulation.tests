@@ -241,7 +241,7 @@ test "a lone server that's cut off still prompts on time" {
 
 fn World.quiet(servers: Size) -> World {
   World {
-    machines: List.filled_by(servers, id => Machine.new(id, servers, u64(id))),
+    machines: List.filled_by(servers, id => Machine.new(id, servers, 0s, u64(id))),
     network: Network.new<Packet>(scenario.Conditions {}, 1),
     chaos: none,
     screen: Screen.new(servers),
@@ -486,7 +486,7 @@ fn World.on_network(
 ) -> World {
   var rng = random.new(seed)
   World {
-    machines: List.filled_by(servers, id => Machine.new(id, servers, rng.next())),
+    machines: new_machines(servers, conditions, edit rng),
     network: Network.new<Packet>(conditions, rng.next()),
     chaos: none,
     screen: Screen.new(servers),
@@ -634,6 +634,13 @@ test "on an uneven network, a fast leader neither takes the lamb off early nor l
   faults = "at 30s drift leader {drift}\nat 40s order 1 lamb"
   history = play("delay {delays}\nstep lamb roast 1h\n{faults}", u64(each(1..=3)))
   expect (true_length(history, 0) - 1h).abs() <= 36s + 5s
+}
+
+test "a network that's always slow doesn't overcook an egg, even once every server has restarted" {
+  restarts = "at 1m crash s1 for 0s\nat 1m crash s2 for 0s\nat 1m crash s3 for 0s"
+  faults = "{each("", restarts)}\nat 10m drift leader {each("0%", "+100%")}"
+  history = play("delay 800ms 800ms\n{egg}\n{faults}\nat 11m order 1 egg")
+  expect (true_length(history, 0) - 60s).abs() <= 600ms
 }
 
 test "on a bad network too, agreed time keeps the majority's pace" (clock: ClockRate, seed: u64) {

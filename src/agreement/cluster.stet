@@ -41,7 +41,7 @@ spec fn snapshot(servers: [Server], sent: [Message], agreed: [Entry]) -> Snapsho
 }
 
 // Each server gets its own clock reading and seed.
-pub fn Cluster.new(starts: [(Moment, u64)]) -> Cluster {
+pub fn Cluster.new(starts: [(Moment, u64)], shortest_round_trip: Duration) -> Cluster {
   claim result.servers.size == starts.size
 
   var servers = List<Server>()
@@ -49,7 +49,7 @@ pub fn Cluster.new(starts: [(Moment, u64)]) -> Cluster {
     invariant servers.size == id
     invariant every i, server in servers { safety.is_new(server.node.state(), i, starts.size) }
 
-    servers.push(Server.boot(id, starts.size, Disk.new(), clock, seed))
+    servers.push(Server.boot(id, starts.size, shortest_round_trip, Disk.new(), clock, seed))
   }
 
   proof safety.start_is_sound(states_of(servers))
@@ -98,7 +98,8 @@ fn restarted(
   proved require was.id == id and was.cluster_size == cluster_size
   claim leads_to(was, result.node.state(), none)
 
-  booted = Server.boot(id, cluster_size, server.crash(), clock, seed)
+  shortest_round_trip = server.shortest_round_trip
+  booted = Server.boot(id, cluster_size, shortest_round_trip, server.crash(), clock, seed)
   spec emptied = State { ..was, outbox: [] }
   prove leads_to(was, emptied, none) and leads_to(emptied, booted.node.state(), none)
   booted

@@ -10,7 +10,7 @@ type Driver { cluster: Cluster, rng: random.Rng, now: Duration = 0s, delivered: 
 
 fn Driver.new(size: Size, seed: u64) -> Driver {
   starts = List.filled_by(size, id => (Moment.epoch() + id * 5h, seed +% u64(id)))
-  Driver { cluster: Cluster.new(starts), rng: random.new(seed) }
+  Driver { cluster: Cluster.new(starts, shortest_round_trip: 0s), rng: random.new(seed) }
 }
 
 fn Driver.deliver(edit self, position: Size) {
