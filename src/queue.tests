@@ -193,6 +193,40 @@ test "whatever the staff ask, the starts, holds, waits and bookings are the mode
     .map(prompt => "{prompt.at.seconds()} {prompt.table_name()} {prompt.wording()}")
 }
 
+// What a waiter who follows the screen knows of an open table.
+data Guests { wanted: List<Text> = [], have_left: Bool = false }
+
+test "a table is served just the dishes that it still wants, and none once it's canceled" (
+  seed: u64,
+) {
+  var rng = random.new(seed), kitchen = Kitchen.new(), tables = Map<Text, Guests>()
+  menu = random_menu(edit rng)
+  for _ in 0..60 {
+    seen = kitchen.board.timeline.size
+    kitchen.wait(rng.below(4))
+    kitchen.ask("{rng.below(3)}", random_action(edit rng, menu, may_rush: true))
+    for prompt in kitchen.board.timeline[seen..] {
+      edit guests = tables.get_or_insert(prompt.table_name(), Guests {})
+      match prompt.news {
+        :notice(:accepted(request, dishes)) => match request.action {
+          :order(_) => guests.wanted.extend(dishes)
+          :control(:cancel, some(dish)) => guests.wanted.retain(other => other != dish)
+          :control(:cancel, none) => guests = Guests { have_left: true }
+          else => {}
+        }
+        :notice(:ready(_, dishes)) => {
+          expect dishes == guests.wanted
+          guests = Guests {}
+        }
+        else => {}
+      }
+    }
+
+    // The cooks are told at once that there's nothing to serve.
+    expect tables.all((_, guests) => not guests.have_left)
+  }
+}
+
 fn is_start_of(prompt: Prompt, table_name: Str) -> Bool {
   prompt.table_name() == table_name and prompt.news is :timer(_, :started, _)
 }
