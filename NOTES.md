@@ -91,6 +91,8 @@
 - A pause stops a dish's timers, and holds any other step that would get ahead of it. Steps that are
   already running go on. Pausing or resuming twice changes nothing, and a table's pause doesn't
   cover dishes that are ordered later.
+- Canceling a whole table ends with `nothing to serve`, even if some dishes are cooked. Its answer
+  names only the unfinished ones. Canceling a dish by name leaves the rest to be served.
 - A pause, resume or cancellation is refused if the table has no open order, has no such dish, or
   the dish is already finished or canceled.
 - Requests come from one terminal, which sends one at a time and repeats it until it's answered. So

@@ -246,10 +246,11 @@ fn Kitchen.carry_out(edit self, request: Frozen<Request>) {
       @board.announce(:accepted(request, dishes))
     }
     :control(control, dish) => {
-      open = @open_tickets.get(request.table_name) else fail Refusal.no_open_order
+      edit open = @open_tickets.get(request.table_name) else fail Refusal.no_open_order
       dishes = open.select(@board, dish)
       @board.announce(:accepted(request, dishes))
       open.control(edit @board, control, dishes)
+      if control is :cancel and dish is none { open.call_off() }
     }
     :rush => {
       open = @open_tickets.get(request.table_name) else fail Refusal.no_open_order

@@ -27,7 +27,7 @@ pub type Notice =
   | accepted(Frozen<Request>, dishes: List<Text>)
   | refused(Frozen<Request>, Refusal)
   | queued(table_name: Text, begins_in: Duration?)  // It has no time if it waits on a pause.
-  | ready(table_name: Text, dishes: List<Text>)     // It has no dishes if all were canceled.
+  | ready(table_name: Text, dishes: List<Text>)     // A canceled table has no dishes.
 
 pub type News = timer(TimerId, Change, Task) | notice(Notice)
 

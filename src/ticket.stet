@@ -13,7 +13,11 @@ import ./timers { Board, Timer, after, extends, keeps_steps }
 type Stage { id: TimerId, following: Duration }
 type Dish { name: Text, recipe_name: Text, stages: List<Stage> }
 
-pub type Ticket { pub readonly table_name: Text, dishes: List<Dish> = [] }
+pub type Ticket {
+  pub readonly table_name: Text,
+  dishes: List<Dish> = [],
+  is_called_off: Bool = false,
+}
   claim every a in @dishes {
     every b in @dishes {
       every first in a.stages {
@@ -282,6 +286,9 @@ pub fn Ticket.control(self, edit board: Board, control: Control, names: [Text]) 
   }
 }
 
+// Its guests have left, so even its cooked dishes aren't to be served.
+pub fn Ticket.call_off(edit self) { @is_called_off = true }
+
 fn Stage.lead(self, board: Board) -> Duration { board.timers[@id].left + @following }
 
 // The longest lead of the steps that aren't over, and of those that are paused.
@@ -360,8 +367,8 @@ pub inline fn Ticket.schedule(self, edit board: Board) {
 
   leads = @leads(board)
   longest = leads.longest else {
-    cooked = @dishes.filter(dish => dish.is_cooked(board))
-    board.announce(:ready(@table_name, cooked.map(dish => dish.name)))
+    to_serve = @dishes.filter(dish => not @is_called_off and dish.is_cooked(board))
+    board.announce(:ready(@table_name, to_serve.map(dish => dish.name)))
     return
   }
 
