@@ -1,6 +1,6 @@
 import ./kitchen { Command, Kitchen }
 import ./prompts { Change, Task }
-import ./requests { Action, Control, Recipe, Request, Step }
+import ./requests { Action, Control, Recipe, Request, Station, Step }
 
 fn answer(agreed: Duration, number: Size, table_name: Str = "7") -> Prompt {
   request = Request { number, table_name, action: :control(:resume, none) }
@@ -144,4 +144,51 @@ test "a start is late by the time lost since the one before, whatever else the t
 
   shift.wait(30)
   expect shift.kitchen.board.timers.count(timer => timer.phase is :running) == holds.size + 1
+}
+
+type TableNumber = Int where 1 <= it <= 3
+type Wish = order | control(Control) | rush
+
+// Before each request, agreed time runs and then stands still. The request is then slow to arrive.
+data Turn { ran: Seconds, lost: Seconds, delay: Seconds, table_number: TableNumber, wish: Wish }
+type Turns = List<Turn> where it.size <= 20
+
+const grill = Station { name: "grill", places: 1 }
+const steak = Recipe { name: "steak", steps: [Step { name: "sear", length: 1m, station: grill }] }
+
+// Returns the prompts that come of the command.
+fn Kitchen.prompts_from(edit self, command: Command) -> List<Prompt> {
+  seen = @board.timeline.size
+  @apply(command)
+  copy @board.timeline[seen..]
+}
+
+test "all that a request brings about, for any table, is as late as it is, and nothing else is" (
+  turns: Turns,
+) {
+  // `undelayed` is told that no request had any delay.
+  var kitchen = Kitchen.new(), judge = Judge.new([]), undelayed = Judge.new([]), now = 0s
+  for number, turn in turns {
+    for _ in 0..turn.ran {
+      now += 1s
+      for prompt in kitchen.prompts_from(:elapse(1s)) {
+        expect judge.lateness(now, prompt) == undelayed.lateness(now, prompt)
+      }
+    }
+
+    now += turn.lost * 1s
+    judge.requests_made_at.push(now - turn.delay * 1s)
+    undelayed.requests_made_at.push(now)
+    action: Action = match turn.wish {
+      :order => :order([steak])
+      :control(control) => :control(control, none)
+      :rush => :rush
+    }
+
+    request = Request { number, table_name: "{turn.table_number}", action }
+    for prompt in kitchen.prompts_from(:request(Frozen.of(request))) {
+      expect judge.lateness(now, prompt) == turn.delay * 1s
+      expect undelayed.lateness(now, prompt) == 0s
+    }
+  }
 }
