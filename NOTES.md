@@ -42,7 +42,7 @@
   packets are lost. All that it missed comes in one packet, which is no slower for being large.
 - A new leader may count the lap in which it was elected, which is at most 100ms.
 - Lateness is in true time, and each prompt is measured from its own cause, so one failover isn't
-  charged to every later prompt.
+  charged to every later prompt. The cause of a prompt may be another table's request.
 - Pauses and cancellations act on a dish or a whole table, and never on a single step.
 - A leader with a bad clock is corrected, and usually stays leader. That begins once it's half a
   second out, and the half second isn't won back. Each change of drift can cost up to about 4s,

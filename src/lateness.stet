@@ -10,6 +10,7 @@ type Countdown = ends_at(Duration) | left(Duration)
 pub type Judge {
   requests_made_at: List<Duration>,
   countdowns: Map<TimerId, Countdown> = Map(),
+  latest_answer: Timing? = none,
   latest_by_table: Map<Text, Timing> = Map(),
   // How far agreed time was behind true time at each table's last prompt that sets its pace.
   lag_by_table: Map<Text, Duration> = Map(),
@@ -21,6 +22,7 @@ pub fn Judge.new(take requests_made_at: List<Duration>) -> Judge { Judge { reque
 pub fn Judge.lateness(edit self, shown: Duration, prompt: Prompt) -> Duration {
   due = @due(prompt)
   var timing = Timing { due, agreed: prompt.at }
+  if prompt.answers() is not none { @latest_answer = timing }
 
   // What follows from several expiries at once is due when the last of them was.
   if prompt.news is :timer(_, :expired, _)
@@ -43,6 +45,9 @@ fn sets_pace(prompt: Prompt) -> Bool {
 fn Judge.due(self, prompt: Prompt) -> Duration {
   // An answer is due as soon as its request is made.
   if prompt.answers() is some(number) { return @requests_made_at[number] }
+
+  // So is all that the request brings about, for any table. A tick would have moved agreed time on.
+  if @latest_answer is some(answer) and prompt.at == answer.agreed { return answer.due }
 
   // An expiry is due once a cook who follows the screen has given the step its full length.
   if prompt.news is :timer(id, :expired, _) { return @end_of(id) }
