@@ -184,8 +184,13 @@ pub fn Server.wake(edit self, clock: Moment) {
   elapsed = @timekeeper.count(lap, is_leader: @node.is_leader())
 
   // A new leader counts from the lap of its election. It can't know how long there was no leader.
-  @unlogged += elapsed
-  if not @can_append() { @timekeeper.discount(replace(edit @unlogged, 0s)) }
+  if @can_append() {
+    @unlogged += elapsed
+  } else {
+    @timekeeper.discount(@unlogged + elapsed)
+    @unlogged = 0s
+  }
+
   @node.pass_time(lap)
   if @unlogged >= tick {
     @unlogged -= tick
