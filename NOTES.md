@@ -53,8 +53,8 @@
 - Each server is set up with the network's shortest round trip. A leader may have ten entries
   uncommitted, and one more for each 100ms of that. Time that passes while it has so many is lost.
 - Apart from drift, a step can end up to 1.1s early for each time that it's started or resumed. That
-  takes a slow commit, and on the default network it's usually under 0.2s. A step with no more left
-  than 1s and the shortest round trip can lose all of that.
+  takes a slow commit, and on the default network it's usually under 0.2s. If all that a step has left
+  fits in the uncommitted entries, it can end as soon as it starts.
 - A step starts at the last moment that doesn't delay its table. One that could start sooner is
   announced as held, once. Cooks are unlimited, and so are steps that name no station.
 - A step takes one place at its station from its start until it finishes or is dropped, and keeps it
@@ -100,7 +100,7 @@
 - A crash keeps a server's log, term, vote, last checkpoint and count of restarts. Disks never fail.
 - A fault that's meant for the leader does nothing if there's none, and the timeline says so.
 - Elections time out after 1s to 2s, so the first leader comes about then. A network with round
-  trips of over 1s is slow to elect one, and may elect nobody.
+  trips of over 1s is slow to elect one, and may elect nobody, above all if a clock is fast.
 - Delays that vary by more than 0.4s may lose agreed time. On three servers, `delay 2ms 800ms` loses
   under 0.1%, or 1% if the leader runs at half speed. `delay 2ms 1s` loses 0.6%, or 4%.
 - A server whose clock has stopped stands for election when one that's behind it nudges it, so that
