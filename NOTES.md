@@ -1,12 +1,5 @@
 # Notes
 
-## Open questions about the spec
-1. **May a short step be over 1% early when no clock drifts?** The ticket "Five faults" allows 1% of
-   a step's length plus 5s for each `drift` line, which with no such line is just the 1%. But a
-   step's start can take longer to commit than its finish. With `delay 2ms 800ms`, a 60s egg is
-   now and then 0.8s early. The limit is read as being about drift, so the allowance of 1.1s below
-   stays. It only shows in steps of under two minutes.
-
 ## Rules that must always hold
 1. Agreed time never runs backward.
 2. Each timer expires at most once, however often servers crash and replay their logs.
@@ -20,7 +13,8 @@
 7. A table's dishes finish together, unless someone pauses one or orders it too late, or one of its
    steps has to wait for a place at a station.
 8. While a majority of the servers are up and in touch, and one of them has a good clock, the
-   kitchen gets a leader and its timers go on.
+   kitchen gets a leader and its timers go on, so long as round trips take less than about 1s. A
+   slower network may elect nobody, above all if a clock is fast.
 9. While a majority with good clocks are up and in touch, the cooking keeps their pace, however long
    one of them was away. No other clock sets it.
 10. No station ever has more steps on it than it has places, through any pause, cancellation, crash
@@ -52,9 +46,9 @@
 - A clock that's set forward by 80ms or less looks like time passing, and is treated as drift.
 - Each server is set up with the network's shortest round trip. A leader may have ten entries
   uncommitted, and one more for each 100ms of that. Time that passes while it has so many is lost.
-- Apart from drift, a step can end up to 1.1s early for each time that it's started or resumed. That
-  takes a slow commit, and on the default network it's usually under 0.2s. If all that a step has left
-  fits in the uncommitted entries, it can end as soon as it starts.
+- A slow commit can end a step up to 1.1s early for each time that it's started or resumed, with or
+  without drift. On the default network it's usually under 0.2s. If all that a step has left fits in
+  the uncommitted entries, it can end as soon as it starts.
 - A step starts at the last moment that doesn't delay its table. One that could start sooner is
   announced as held, once. Cooks are unlimited, and so are steps that name no station.
 - A step takes one place at its station from its start until it finishes or is dropped, and keeps it
@@ -99,8 +93,7 @@
   when the first server applies its entry.
 - A crash keeps a server's log, term, vote, last checkpoint and count of restarts. Disks never fail.
 - A fault that's meant for the leader does nothing if there's none, and the timeline says so.
-- Elections time out after 1s to 2s, so the first leader comes about then. A network with round
-  trips of over 1s is slow to elect one, and may elect nobody, above all if a clock is fast.
+- Elections time out after 1s to 2s, so the first leader comes about then.
 - Delays that vary by more than 0.4s may lose agreed time. On three servers, `delay 2ms 800ms` loses
   under 0.1%, or 1% if the leader runs at half speed. `delay 2ms 1s` loses 0.6%, or 4%.
 - A server whose clock has stopped stands for election when one that's behind it nudges it, so that
