@@ -6,12 +6,16 @@ pub fn with_tool(scene: fn()) {
   scenarios.run(main, autostart: false, files: [("empty", "")], scene)
 }
 
+// Expects the run to succeed, and to print just this.
+pub fn expect_run(args: Str, scenario: Str, stdout: Str) {
+  with_tool(() => {
+    expect run_command(args, input: scenario) == CommandResult { stdout }
+  })
+}
+
 // Runs the scenario on one server, with no delays.
 pub fn expect_timeline(scenario: Str, stdout: Str) {
-  with_tool(() => {
-    expect run_command("-", input: "servers 1\ndelay 0ms 0ms\n{scenario}")
-      == CommandResult { stdout }
-  })
+  expect_run("-", "servers 1\ndelay 0ms 0ms\n{scenario}", stdout)
 }
 
 test "an empty scenario has no prompts" with scenarios {
@@ -53,6 +57,16 @@ test "too many servers, too long a step and too late a line are refused" with sc
   })
 }
 
+test "a step can't come before one that it needs" with scenarios {
+  input = "step steak rest 3m after sear\nstep steak sear 4m\nat 5s order 1 steak\n"
+  with_tool(() => {
+    expect run_command("-", input: input) == CommandResult {
+      exit_code: 2,
+      stderr: "kitchen: line 1: expected an earlier step of steak, but found `sear`\n",
+    }
+  })
+}
+
 test "nine servers and a step of 240h are accepted" with scenarios {
   with_tool(() => {
     expect run_command("-", input: "servers 9\nstep ham cure 240h\n") == CommandResult {
@@ -90,5 +104,37 @@ test "a cluster that loses its majority for good exits with 1, and says what's u
       and outcome.stderr == "kitchen: the servers stopped making progress\n"
     expect outcome.stdout.contains("Gave up at 5:05.00")
     expect outcome.stdout.ends_with("Table 7 wasn't served.\n1 request got no answer.\n")
+  })
+}
+
+test "a run that gives up still prints its whole timeline" with scenarios {
+  input = """
+    step egg boil 60s
+    at 0s crash leader
+    at 5s order 1 egg
+    at 10s crash s1
+    at 10s isolate s2
+    at 20s cancel 1
+    """
+  with_tool(() => {
+    expect run_command("-", input: input) == CommandResult {
+      exit_code: 1,
+      stdout: """
+        true time   agreed    late  table  event
+          0:00.00                          * a fault is meant for the leader, but there's none
+          0:01.20                          * s1 leads term 1, with its clock right
+          0:05.02  0:03.80  +0.02s  1      ordered egg
+          0:05.02  0:03.80  +0.02s  1      egg: start boil
+          0:10.00                          * s1 crashes
+          0:10.00                          * s2 is cut off
+
+        2 prompts, late by +0.02s at the median, from +0.02s to +0.02s.
+        Gave up at 5:20.00, with agreed time at 0:08.80.
+        Table 1 wasn't served.
+        1 request got no answer.
+
+        """,
+      stderr: "kitchen: the servers stopped making progress\n",
+    }
   })
 }

@@ -1,6 +1,6 @@
 // What the command prints when servers fail, or their clocks are wrong.
 import server/scenarios { CommandResult, run_command }
-import /src/main { with_tool }
+import /src/main { expect_run, with_tool }
 
 test "a failover is in the timeline, and makes the running timer late" with scenarios {
   input = """
@@ -81,4 +81,129 @@ test "a lone server goes by its own clock" with scenarios {
         """,
     }
   })
+}
+
+test "a table outlives two leaders, whose clocks are hours apart" with scenarios {
+  expect_run(
+    "-",
+    """
+      step steak sear 4m
+      step steak sauce 2m
+      step steak plate 30s after sear sauce
+      step fries fry 3m
+      at 0s skew s1 +3h
+      at 0s skew s2 -40m
+      at 5s order 7 steak fries
+      at 2m crash leader for 1m
+      at 3m30s isolate leader for 20s
+      at 4m10s skew leader +2h
+      """,
+    """
+      true time   agreed    late  table  event
+        0:00.00                          * s1's clock is set forward 3h0m0s
+        0:00.00                          * s2's clock is set back 40m0s
+        0:01.22                          * s1 leads term 1, with its clock 3h0m0s ahead
+        0:05.01  0:03.80  +0.01s  7      ordered steak, fries
+        0:05.01  0:03.80  +0.01s  7      steak: start sear
+        0:05.01  0:03.80  +0.01s  7      steak: hold sauce
+        0:05.01  0:03.80  +0.01s  7      fries: hold fry
+        1:35.01  1:33.80  -0.01s  7      fries: start fry
+        2:00.00                          * s1 crashes
+        2:01.24                          * s3 leads term 2, with its clock right
+        2:06.25  2:03.80  +1.24s  7      steak: start sauce
+        3:00.00                          * s1 restarts
+        3:30.00                          * s3 is cut off
+        3:31.81                          * s1 leads term 3, with its clock 3h0m0s ahead
+        3:50.00                          * s3 is reconnected
+        4:08.11  4:03.80  +3.10s  7      steak: finish sear
+        4:08.11  4:03.80  +1.86s  7      steak: finish sauce
+        4:08.11  4:03.80  +1.86s  7      steak: start plate
+        4:10.00                          * s1's clock is set forward 2h0m0s
+        4:38.13  4:33.80  +3.12s  7      fries: finish fry
+        4:38.13  4:33.80  +0.02s  7      steak: finish plate
+        4:38.13  4:33.80  +0.02s  7      serve steak, fries
+
+      12 prompts, late by +0.02s at the median, from -0.01s to +3.12s.
+      Ended at 4:38.24, with agreed time at 4:33.90.
+
+      """,
+  )
+}
+
+test "a fast leader on a slow network is held to its followers' pace" with scenarios {
+  expect_run(
+    "-",
+    """
+      delay 200ms 800ms
+      step lamb roast 1h
+      at 1m drift leader +100%
+      at 2m order 1 lamb
+      """,
+    """
+       true time      agreed    late  table  event
+         0:02.46                             * s3 leads term 1, with its clock right
+         1:00.00                             * s3's clock runs 100% fast
+         2:01.32     1:59.20  +1.32s  1      ordered lamb
+         2:01.32     1:59.20  +1.32s  1      lamb: start roast
+      1:02:01.36  1:01:59.20  +0.04s  1      lamb: finish roast
+      1:02:01.36  1:01:59.20  +0.04s  1      serve lamb
+
+      4 prompts, late by +1.32s at the median, from +0.04s to +1.32s.
+      Ended at 1:02:01.66, with agreed time at 1:01:59.50.
+
+      """,
+  )
+}
+
+test "a rushed table goes first through random faults" with scenarios {
+  expect_run(
+    "- --seed 4 --chaos 40s",
+    """
+      servers 5
+      loss 5%
+      duplicates 20%
+      station grill 1
+      step steak sear 1m on grill
+      at 5s order 1 steak
+      at 10s order 2 steak
+      at 15s order 3 steak
+      at 20s rush 3
+      """,
+    """
+      true time   agreed    late  table  event
+        0:01.30                          * s1 leads term 1, with its clock right
+        0:05.02  0:03.70  +0.02s  1      ordered steak
+        0:05.02  0:03.70  +0.02s  1      steak: start sear
+        0:10.28  0:08.90  +0.28s  2      ordered steak
+        0:10.28  0:08.90  +0.28s  2      queued: begins in 0:54.80
+        0:10.28  0:08.90  +0.28s  2      steak: hold sear
+        0:15.02  0:13.70  +0.02s  3      ordered steak
+        0:15.02  0:13.70  +0.02s  3      queued: begins in 1:50.00
+        0:15.02  0:13.70  +0.02s  3      steak: hold sear
+        0:20.01  0:18.70  +0.01s  3      rushed steak
+        0:20.01  0:18.70  +0.01s  2      queued: begins in 1:45.00
+        0:20.01  0:18.70  +0.01s  3      queued: begins in 0:45.00
+        0:41.04                          * s1 is cut off
+        0:42.32                          * s5 leads term 2, with its clock right
+        1:03.34                          * s1 is reconnected
+        1:06.33  1:03.70  +1.31s  1      steak: finish sear
+        1:06.33  1:03.70  +1.31s  1      serve steak
+        1:06.33  1:03.70  +1.32s  3      steak: start sear
+        1:44.72                          * s5 crashes
+        1:45.82                          * s4 leads term 3, with its clock right
+        1:58.60                          * s5 restarts
+        2:07.53  2:03.70  +1.21s  3      steak: finish sear
+        2:07.53  2:03.70  +2.52s  2      steak: start sear
+        2:07.53  2:03.70  +1.21s  3      serve steak
+        2:39.56                          * s4 crashes
+        2:40.62                          * s5 leads term 4, with its clock right
+        2:52.18                          * s4 restarts
+        3:08.63  3:03.70  +1.10s  2      steak: finish sear
+        3:08.63  3:03.70  +1.10s  2      serve steak
+
+      19 prompts, late by +0.28s at the median, from +0.01s to +2.52s.
+      Ended at 3:08.74, with agreed time at 3:03.80.
+
+      """,
+  )
 }
