@@ -6,7 +6,7 @@ import ./machine { Machine }
 import ./network { Network }
 import ./raft { ServerId, Term }
 import ./requests { Request }
-import ./scenario { Conditions, Cue, Fault, Scenario, Target, longest_run }
+import ./scenario { ClusterSize, Conditions, Cue, Fault, Scenario, Target, longest_run }
 import ./screen { Screen }
 import ./server { Message }
 import ./stopwatch
@@ -42,14 +42,7 @@ pub fn run(scenario: Scenario, seed: u64, chaos_interval: Interval? = none) -> H
     uses nothing {
   claim if succeeds { result.ended_at <= 240h }
 
-  var rng = random.new(seed)
-  var world = World {
-    machines: new_machines(scenario.servers, scenario.network, edit rng),
-    network: Network.new<Packet>(scenario.network, rng.next()),
-    chaos: chaos_interval.map(interval => Chaos.new(interval, scenario.servers, rng.next())),
-    screen: Screen.new(scenario.servers),
-  }
-
+  var world = World.new(scenario.servers, scenario.network, seed, chaos_interval)
   for cue in scenario.cues {
     while world.next_wake <= cue.at { world.step() }
     world.deliver_until(cue.at)
@@ -66,8 +59,20 @@ pub fn run(scenario: Scenario, seed: u64, chaos_interval: Interval? = none) -> H
   }
 }
 
-fn new_machines(servers: Size, network: Conditions, edit rng: random.Rng) -> List<Machine> {
-  List.filled_by(servers, id => Machine.new(id, servers, network.shortest_round_trip(), rng.next()))
+fn World.new(
+  servers: ClusterSize,
+  conditions: Conditions,
+  seed: u64,
+  chaos_interval: Interval? = none,
+) -> World {
+  var rng = random.new(seed)
+  round_trip = conditions.shortest_round_trip()
+  World {
+    machines: List.filled_by(servers, id => Machine.new(id, servers, round_trip, rng.next())),
+    network: Network.new<Packet>(conditions, rng.next()),
+    chaos: chaos_interval.map(interval => Chaos.new(interval, servers, rng.next())),
+    screen: Screen.new(servers),
+  }
 }
 
 fn World.has_work(self) -> Bool { @terminal.is_waiting() or @is_cooking }

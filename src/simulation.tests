@@ -239,15 +239,6 @@ test "a lone server that's cut off still prompts on time" {
   check_as_a_cook(play("servers 1\nat 3s order 7 steak\nat 4s isolate s1 for 20s"))
 }
 
-fn World.quiet(servers: Size) -> World {
-  World {
-    machines: List.filled_by(servers, id => Machine.new(id, servers, 0s, u64(id))),
-    network: Network.new<Packet>(scenario.Conditions {}, 1),
-    chaos: none,
-    screen: Screen.new(servers),
-  }
-}
-
 fn World.wait(edit self, time: Duration) {
   end = @now + time
   while @now < end { @step() }
@@ -258,7 +249,7 @@ fn World.log_size(self, id: ServerId) -> Int {
 }
 
 test "an isolated server neither hears nor is heard" {
-  var world = World.quiet(3)
+  var world = World.new(3, Conditions {}, seed: 1)
   world.wait(3s)
   leader = world.leader() else panic("there's a leader by now")
   follower = (leader + 1) % 3
@@ -275,7 +266,7 @@ test "an isolated server neither hears nor is heard" {
 }
 
 test "what a server rebuilds after a restart is compared with what the cooks were shown" {
-  var world = World.quiet(1)
+  var world = World.new(1, Conditions {}, seed: 1)
   world.terminal.ask(0s, "7", :control(:pause, none))
   world.wait(70s)
   expect world.screen.shown.size == 1
@@ -423,11 +414,12 @@ test "on a slow network, one table's requests don't make another's timer late" {
   expect true_length(play("delay 400ms 400ms\nat 20s order 7 steak\n{requests}"), 0) <= 8s
 }
 
-type Delay = Int where 0 <= it <= 400
+// In milliseconds.
+type DelayUpTo<longest> = Int where 0 <= it <= longest
 type Percent = Int where 0 <= it <= 100
 
 test "with a steady leader and round trips of up to 0.8s, requests cost no agreed time" (
-  delay: Delay,
+  delay: DelayUpTo<400>,
   duplicates: Percent,
   request_times: List<Tenths>,
   seed: u64,
@@ -467,30 +459,18 @@ type MissedTicks = Int where 0 <= it <= 3
 type Survivors = List<Survivor> where 1 <= it.size <= 4
 type Weather = usual | even_delays | lossy
 
-fn Weather.conditions(self) -> scenario.Conditions {
+fn Weather.conditions(self) -> Conditions {
   match self {
-    :usual => scenario.Conditions {}
-    :even_delays => scenario.Conditions { shortest_delay: 10ms }  // Nothing here breaks a tie.
-    :lossy => scenario.Conditions { loss: 0.05, duplicates: 0.2 }
+    :usual => Conditions {}
+    :even_delays => Conditions { shortest_delay: 10ms }  // Nothing here breaks a tie.
+    :lossy => Conditions { loss: 0.05, duplicates: 0.2 }
   }
 }
 
-fn World.drawn(servers: scenario.ClusterSize, weather: Weather, seed: u64) -> World {
-  World.on_network(servers, weather.conditions(), seed)
-}
-
-fn World.on_network(
-  servers: scenario.ClusterSize,
-  conditions: scenario.Conditions,
-  seed: u64,
-) -> World {
-  var rng = random.new(seed)
-  World {
-    machines: new_machines(servers, conditions, edit rng),
-    network: Network.new<Packet>(conditions, rng.next()),
-    chaos: none,
-    screen: Screen.new(servers),
-  }
+// The network changes under servers that stay set up for the old one, as they can't measure it.
+// Packets that are on their way are lost.
+fn World.change_network(edit self, conditions: Conditions, seed: u64) {
+  @network = Network.new<Packet>(conditions, seed)
 }
 
 // Returns the leader and then its followers, once they've settled down.
@@ -515,7 +495,7 @@ test "one good clock in a majority keeps time going, whoever has the latest entr
 ) {
   // They're a bare majority, so a leader needs every one of them.
   survivors = others + [Survivor { clock: :drifting(0), missed: missed_by_good_clock }]
-  var world = World.drawn(2 * survivors.size - 1, weather, seed)
+  var world = World.new(2 * survivors.size - 1, weather.conditions(), seed)
   ids = world.settled_servers()
   for i, survivor in survivors { world.strike(:server(ids[i + 1]), survivor.clock.fault()) }
   for ticks_left in reverse 1..=3 {
@@ -548,7 +528,7 @@ data RateChange { seat: Seat?, clock: ClockRate, held: Seconds }
 type RateChanges = List<RateChange> where 1 <= it.size <= 5
 
 // Checks that no step could be early by more than 1% plus 5s for each change, nor that late.
-fn World.check_pace(edit self, changes: [RateChange], may_be_late: Bool = false) {
+fn World.check_majority_sets_pace(edit self, changes: [RateChange], may_be_late: Bool = false) {
   servers = @machines.size
   var bad_clocks = List<ServerId>(), lines = 0
   _ = @settled_servers()
@@ -587,40 +567,35 @@ test "agreed time keeps the pace of a majority's good clocks, however the others
   changes: RateChanges,
   seed: u64,
 ) {
-  var world = World.drawn(servers, :usual, seed)
-  world.check_pace(changes)
+  var world = World.new(servers, Conditions {}, seed)
+  world.check_majority_sets_pace(changes)
 }
 
-type UpTo800 = Int where 0 <= it <= 800
-type UpTo1000 = Int where 0 <= it <= 1000
 type Haste = Int where 1 <= it <= 1_000_000
 
-fn delays_between(one: Int, other: Int) -> scenario.Conditions {
-  scenario.Conditions {
-    shortest_delay: min(one, other) * 1ms,
-    longest_delay: max(one, other) * 1ms,
-  }
+fn delays_between(one: Int, other: Int) -> Conditions {
+  Conditions { shortest_delay: min(one, other) * 1ms, longest_delay: max(one, other) * 1ms }
 }
 
 // The shortest delay stops at 800ms, as a network that's much slower elects nobody.
 test "with delays of up to 1s, no minority's clocks make a step early" (
   servers: ThreeOrMore,
-  delays: (UpTo800, UpTo1000),
+  delays: (DelayUpTo<800>, DelayUpTo<1000>),
   changes: RateChanges,
   seed: u64,
 ) {
-  var world = World.on_network(servers, delays_between(delays.0, delays.1), seed)
-  world.check_pace(changes, may_be_late: true)
+  var world = World.new(servers, delays_between(delays.0, delays.1), seed)
+  world.check_majority_sets_pace(changes, may_be_late: true)
 }
 
 test "with delays of up to 800ms, a fast leader makes no step early or late" (
   servers: ThreeOrMore,
-  delays: (UpTo800, UpTo800),
+  delays: (DelayUpTo<800>, DelayUpTo<800>),
   drift: Haste,
   seed: u64,
 ) {
-  var world = World.on_network(servers, delays_between(delays.0, delays.1), seed)
-  world.check_pace([RateChange { seat: none, clock: :drifting(drift), held: 0 }])
+  var world = World.new(servers, delays_between(delays.0, delays.1), seed)
+  world.check_majority_sets_pace([RateChange { seat: none, clock: :drifting(drift), held: 0 }])
 }
 
 test "a drift of a few percent doesn't add up over a long step" {
@@ -644,7 +619,7 @@ test "a network that's always slow doesn't overcook an egg, even once every serv
 }
 
 test "on a bad network too, agreed time keeps the majority's pace" (clock: ClockRate, seed: u64) {
-  var world = World.drawn(3, :lossy, seed)
+  var world = World.new(3, Weather.lossy.conditions(), seed)
   world.strike(:server(world.settled_servers()[0]), clock.fault())
   lag = world.lag()
   world.wait(3m)
@@ -670,10 +645,13 @@ test "with no drift, uneven delays and followers' outages never change a leader'
   outages: Outages,
   seed: u64,
 ) {
-  var world = World.drawn(3, :usual, seed)
+  var world = World.new(3, Conditions {}, seed)
   ids = world.settled_servers()
-  uneven = scenario.Conditions { shortest_delay: 0s, longest_delay: 300ms, duplicates: 0.2 }
-  world.network = Network.new<Packet>(uneven, seed)
+
+  // It only turns uneven now, so that the test begins with a settled leader. Servers that were set
+  // up for it would have no more room in their backlog than these.
+  uneven = Conditions { shortest_delay: 0s, longest_delay: 300ms, duplicates: 0.2 }
+  world.change_network(uneven, seed)
 
   // The leader's log has a tick for each 100ms, whenever those are committed.
   start = world.now
@@ -686,20 +664,20 @@ test "with no drift, uneven delays and followers' outages never change a leader'
   }
 }
 
-type ShortDelay = Int where 0 <= it <= 150
-
 test "a bare majority keeps time, however long some of it was away" (
   servers: ThreeOrMore,
   first_away: Seat,
   is_crash: Bool,
   outage: Minutes,
-  delay: ShortDelay,
+  delay: DelayUpTo<150>,
   seed: u64,
 ) {
-  var world = World.drawn(servers, :usual, seed)
+  var world = World.new(servers, Conditions {}, seed)
   ids = world.settled_servers()
-  conditions = scenario.Conditions { shortest_delay: delay * 1ms, longest_delay: delay * 1ms }
-  world.network = Network.new<Packet>(conditions, seed)
+
+  // The servers aren't told of the slower network, so they have to keep time with no more room in
+  // their backlog than the usual one gives them.
+  world.change_network(delays_between(delay, delay), seed)
 
   // One minority fails just as another returns. Either may have the leader.
   minority = (servers - 1) / 2
@@ -726,7 +704,7 @@ test "a minority's bad clocks cost a good leader nothing, even if they're most o
   are_others_up: Bool,
   seed: u64,
 ) {
-  var world = World.drawn(2 * clocks.size + 1, :usual, seed)
+  var world = World.new(2 * clocks.size + 1, Conditions {}, seed)
   ids = world.settled_servers()
   for i, clock in clocks { world.strike(:server(ids[i + 1]), clock.fault()) }
   if not are_others_up {
@@ -757,7 +735,7 @@ test "one good clock in a majority keeps time going, whatever the leader's does 
   seed: u64,
 ) {
   // The leader, these others and the good clock are a bare majority.
-  var world = World.drawn(2 * others.size + 3, weather, seed)
+  var world = World.new(2 * others.size + 3, weather.conditions(), seed)
   ids = world.settled_servers()
   for i, clock in [leaders_clock] + others { world.strike(:server(ids[i]), clock.fault()) }
   for id in ids[others.size + 2..] { world.strike(:server(id), :crash(none)) }
@@ -774,7 +752,7 @@ test "one good clock in a majority keeps time going, whatever the leader's does 
 
 // No simulated time passes on the way, so the servers have their first election then.
 fn World.shortly_before_the_limit(time_left: Duration) -> World {
-  var world = World.quiet(3)
+  var world = World.new(3, Conditions {}, seed: 1)
   world.next_wake = longest_run - time_left
   _ = world.settled_servers()
   world
