@@ -1,6 +1,5 @@
-import ./requests { Recipe, Station, Step }
-
-const fryer = Station { name: "fryer", places: 1 }
+import ./requests { Recipe, Step }
+import ./test_kitchen { fryer }
 
 const fries = Recipe {
   name: "fries",

@@ -1,28 +1,16 @@
+import random
 import ./prompts { Prompt }
-import ./requests { Action, Control, Recipe, Station, Step }
+import ./requests { Control, Recipe, Step }
+import ./test_kitchen { TestKitchen, fries, random_action, random_menu, salad }
 
 const steak = Recipe {
   name: "steak",
   steps: [Step { name: "sear", length: 4s }, Step { name: "rest", length: 3s, needs: [0] }],
 }
 
-const salad = Recipe { name: "salad", steps: [Step { name: "toss", length: 2s }] }
-
-fn Kitchen.ask(edit self, take action: Action, table_name: Str = "7") {
-  @apply(:request(Frozen.of(Request { number: @next_request, table_name, action })))
-}
-
-fn Kitchen.wait(edit self, seconds: Int) {
-  for _ in 0..seconds { @apply(:elapse(1s)) }
-}
-
-fn Kitchen.told(self) -> Text {
-  @board.timeline.map(prompt => "{prompt.at.seconds()} {prompt.wording()}").join("\n")
-}
-
 test "a quick dish is held, so that it finishes with a slow one" {
-  var kitchen = Kitchen.new()
-  kitchen.ask(:order([steak, salad]))
+  var kitchen = TestKitchen.new()
+  kitchen.ask("7", :order([steak, salad]))
   kitchen.wait(10)
   expect kitchen.told() == """
     0 ordered steak, salad
@@ -38,10 +26,10 @@ test "a quick dish is held, so that it finishes with a slow one" {
 }
 
 test "a second order joins its table, and holds up what hasn't started" {
-  var kitchen = Kitchen.new()
-  kitchen.ask(:order([steak]))
+  var kitchen = TestKitchen.new()
+  kitchen.ask("7", :order([steak]))
   kitchen.wait(2)
-  kitchen.ask(:order([steak]))
+  kitchen.ask("7", :order([steak]))
   kitchen.wait(10)
   expect kitchen.told() == """
     0 ordered steak
@@ -60,33 +48,33 @@ test "a second order joins its table, and holds up what hasn't started" {
 }
 
 test "tables don't wait for each other, and can order again" {
-  var kitchen = Kitchen.new()
-  kitchen.ask(:order([steak]), "1")
-  kitchen.ask(:order([salad]), "2")
+  var kitchen = TestKitchen.new()
+  kitchen.ask("1", :order([steak]))
+  kitchen.ask("2", :order([salad]))
   kitchen.wait(3)
-  kitchen.ask(:order([salad]), "2")
+  kitchen.ask("2", :order([salad]))
   kitchen.wait(10)
-  served = kitchen.board.timeline.filter(prompt => prompt.news is :notice(:ready(_, _)))
+  served = kitchen.board().timeline.filter(prompt => prompt.news is :notice(:ready(_, _)))
   expect served.map(prompt => "{prompt.at} {prompt.table_name()} {prompt.wording()}")
     == ["2s 2 serve salad", "5s 2 serve salad", "7s 1 serve steak"]
 }
 
 test "a request that's in the log twice is carried out once" {
-  var kitchen = Kitchen.new()
+  var kitchen = TestKitchen.new()
   order: Command =
     :request(Frozen.of(Request { number: 0, table_name: "7", action: :order([salad]) }))
   kitchen.apply(order)
   kitchen.apply(order)
   kitchen.wait(2)
   kitchen.apply(order)
-  expect kitchen.board.timers.size == 1
+  expect kitchen.board().timers.size == 1
 }
 
 test "a cancellation that's just before the expiry in the log wins" {
-  var kitchen = Kitchen.new()
-  kitchen.ask(:order([salad]))
+  var kitchen = TestKitchen.new()
+  kitchen.ask("7", :order([salad]))
   kitchen.apply(:elapse(1999ms))
-  kitchen.ask(:control(:cancel, "salad"))
+  kitchen.ask("7", :control(:cancel, "salad"))
   kitchen.wait(10)
   expect kitchen.told() == """
     0 ordered salad
@@ -98,10 +86,10 @@ test "a cancellation that's just before the expiry in the log wins" {
 }
 
 test "a cancellation that's just after the expiry in the log loses" {
-  var kitchen = Kitchen.new()
-  kitchen.ask(:order([salad]))
+  var kitchen = TestKitchen.new()
+  kitchen.ask("7", :order([salad]))
   kitchen.wait(2)
-  kitchen.ask(:control(:cancel, "salad"))
+  kitchen.ask("7", :control(:cancel, "salad"))
   expect kitchen.told() == """
     0 ordered salad
     0 salad: start toss
@@ -112,12 +100,12 @@ test "a cancellation that's just after the expiry in the log loses" {
 }
 
 test "canceling the slowest dish releases the others at once" {
-  var kitchen = Kitchen.new()
-  kitchen.ask(:order([steak, salad]))
+  var kitchen = TestKitchen.new()
+  kitchen.ask("7", :order([steak, salad]))
   kitchen.wait(1)
-  kitchen.ask(:control(:cancel, "steak"))
-  kitchen.ask(:control(:cancel, "steak"))
-  kitchen.ask(:control(:cancel, "soup"))
+  kitchen.ask("7", :control(:cancel, "steak"))
+  kitchen.ask("7", :control(:cancel, "steak"))
+  kitchen.ask("7", :control(:cancel, "soup"))
   kitchen.wait(10)
   expect kitchen.told() == """
     0 ordered steak, salad
@@ -135,36 +123,37 @@ test "canceling the slowest dish releases the others at once" {
 }
 
 test "canceling a table leaves other tables alone" {
-  var kitchen = Kitchen.new()
-  kitchen.ask(:order([salad, salad]), "1")
-  kitchen.ask(:order([salad]), "2")
-  kitchen.ask(:control(:cancel, none), "1")
+  var kitchen = TestKitchen.new()
+  kitchen.ask("1", :order([salad, salad]))
+  kitchen.ask("2", :order([salad]))
+  kitchen.ask("1", :control(:cancel, none))
   kitchen.wait(2)
-  expect kitchen.board.timers.map(timer => timer.phase.name) == ["canceled", "canceled", "expired"]
+  expect kitchen.board().timers.map(timer => timer.phase.name)
+    == ["canceled", "canceled", "expired"]
 }
 
 test "each dish of one recipe has its own name, and is canceled alone" {
-  var kitchen = Kitchen.new()
-  kitchen.ask(:order([salad, salad, salad]))
-  kitchen.ask(:control(:cancel, "salad/2"))
+  var kitchen = TestKitchen.new()
+  kitchen.ask("7", :order([salad, salad, salad]))
+  kitchen.ask("7", :control(:cancel, "salad/2"))
   kitchen.wait(2)
   expect kitchen.told().ends_with("2 serve salad, salad/3")
 }
 
 test "a control for a table is announced for just its unfinished dishes" {
-  var kitchen = Kitchen.new()
-  kitchen.ask(:order([steak, salad]))
-  kitchen.ask(:control(:cancel, "salad"))
-  kitchen.ask(:control(:pause, none))
+  var kitchen = TestKitchen.new()
+  kitchen.ask("7", :order([steak, salad]))
+  kitchen.ask("7", :control(:cancel, "salad"))
+  kitchen.ask("7", :control(:pause, none))
   expect kitchen.told().ends_with("0 paused steak\n0 steak: pause sear")
 }
 
 test "an order that's just in time finishes with its table, and a later one doesn't" {
   (delay, salad_ends) = each((5, 7), (6, 8))
-  var kitchen = Kitchen.new()
-  kitchen.ask(:order([steak]))
+  var kitchen = TestKitchen.new()
+  kitchen.ask("7", :order([steak]))
   kitchen.wait(delay)
-  kitchen.ask(:order([salad]))
+  kitchen.ask("7", :order([salad]))
   kitchen.wait(10)
   expect kitchen.told().ends_with(
     "7 steak: finish rest\n{salad_ends} salad: finish toss\n{salad_ends} serve steak, salad"
@@ -172,13 +161,13 @@ test "an order that's just in time finishes with its table, and a later one does
 }
 
 test "a pause stops a dish's timers, and holds the rest of its table" {
-  var kitchen = Kitchen.new()
-  kitchen.ask(:order([steak, salad]))
+  var kitchen = TestKitchen.new()
+  kitchen.ask("7", :order([steak, salad]))
   kitchen.wait(1)
-  kitchen.ask(:control(:pause, "steak"))
-  kitchen.ask(:control(:pause, "steak"))
+  kitchen.ask("7", :control(:pause, "steak"))
+  kitchen.ask("7", :control(:pause, "steak"))
   kitchen.wait(20)
-  kitchen.ask(:control(:resume, none))
+  kitchen.ask("7", :control(:resume, none))
   kitchen.wait(10)
   expect kitchen.told() == """
     0 ordered steak, salad
@@ -199,33 +188,30 @@ test "a pause stops a dish's timers, and holds the rest of its table" {
 }
 
 test "a step that ties with a paused dish waits for it" {
-  var kitchen = Kitchen.new()
-  kitchen.ask(:order([salad]))
-  kitchen.ask(:control(:pause, "salad"))
-  kitchen.ask(:order([salad]))
+  var kitchen = TestKitchen.new()
+  kitchen.ask("7", :order([salad]))
+  kitchen.ask("7", :control(:pause, "salad"))
+  kitchen.ask("7", :order([salad]))
   kitchen.wait(5)
-  kitchen.ask(:control(:resume, "salad"))
+  kitchen.ask("7", :control(:resume, "salad"))
   kitchen.wait(2)
   expect kitchen.told()
     .ends_with("7 salad: finish toss\n7 salad/2: finish toss\n7 serve salad, salad/2")
 }
 
 test "a paused dish that's canceled no longer holds its table" {
-  var kitchen = Kitchen.new()
-  kitchen.ask(:order([salad]))
-  kitchen.ask(:control(:pause, "salad"))
-  kitchen.ask(:order([salad]))
-  kitchen.ask(:control(:cancel, "salad"))
+  var kitchen = TestKitchen.new()
+  kitchen.ask("7", :order([salad]))
+  kitchen.ask("7", :control(:pause, "salad"))
+  kitchen.ask("7", :order([salad]))
+  kitchen.ask("7", :control(:cancel, "salad"))
   kitchen.wait(2)
   expect kitchen.told().ends_with("2 serve salad/2")
 }
 
-const fryer = Station { name: "fryer", places: 1 }
-const fries = Recipe { name: "fries", steps: [Step { name: "fry", length: 3s, station: fryer }] }
-
 test "a step waits for a place, and holds what would get ahead of it" {
-  var kitchen = Kitchen.new()
-  kitchen.ask(:order([fries, fries, salad]))
+  var kitchen = TestKitchen.new()
+  kitchen.ask("7", :order([fries, fries, salad]))
   kitchen.wait(10)
   expect kitchen.told() == """
     0 ordered fries, fries/2, salad
@@ -242,13 +228,13 @@ test "a step waits for a place, and holds what would get ahead of it" {
 }
 
 test "a paused step keeps its place, and a dropped one frees it at once" {
-  var kitchen = Kitchen.new()
-  kitchen.ask(:order([fries, fries, fries]))
+  var kitchen = TestKitchen.new()
+  kitchen.ask("7", :order([fries, fries, fries]))
   kitchen.wait(1)
-  kitchen.ask(:control(:pause, "fries"))
-  kitchen.ask(:control(:cancel, "fries/2"))
+  kitchen.ask("7", :control(:pause, "fries"))
+  kitchen.ask("7", :control(:cancel, "fries/2"))
   kitchen.wait(10)
-  kitchen.ask(:control(:cancel, "fries"))
+  kitchen.ask("7", :control(:cancel, "fries"))
   expect kitchen.told().ends_with("""
     1 fries/2: drop fry
     11 canceled fries
@@ -258,20 +244,20 @@ test "a paused step keeps its place, and a dropped one frees it at once" {
 }
 
 test "a step that has waited isn't announced again, though it stops being due for a while" {
-  var kitchen = Kitchen.new()
-  kitchen.ask(:order([fries, fries]))
-  kitchen.ask(:order([steak]))
+  var kitchen = TestKitchen.new()
+  kitchen.ask("7", :order([fries, fries]))
+  kitchen.ask("7", :order([steak]))
   kitchen.wait(10)
   expect kitchen.told().lines().filter(line => line.contains("fries/2:"))
     == ["0 fries/2: wait fry for fryer", "4 fries/2: start fry", "7 fries/2: finish fry"]
 }
 
 test "a freed place goes to the oldest table, whichever has waited longest" {
-  var kitchen = Kitchen.new()
-  for table_name in ["1", "2", "3"] { kitchen.ask(:order([salad]), table_name) }
-  for table_name in ["3", "2", "1"] { kitchen.ask(:order([fries]), table_name) }
+  var kitchen = TestKitchen.new()
+  for table_name in ["1", "2", "3"] { kitchen.ask(table_name, :order([salad])) }
+  for table_name in ["3", "2", "1"] { kitchen.ask(table_name, :order([fries])) }
   kitchen.wait(10)
-  served = kitchen.board.timeline.filter(prompt => prompt.news is :notice(:ready(_, _)))
+  served = kitchen.board().timeline.filter(prompt => prompt.news is :notice(:ready(_, _)))
   expect served.map(prompt => "{prompt.at} {prompt.table_name()}") == ["3s 3", "6s 1", "9s 2"]
 }
 
@@ -309,8 +295,8 @@ fn longest_chain(recipe: Recipe, from: Size) -> Duration {
 
 test "every step starts at the last moment that doesn't delay its table" (order: OrderSketch) {
   recipes = recipes_of(order)
-  var kitchen = Kitchen.new()
-  kitchen.ask(:order(recipes))
+  var kitchen = TestKitchen.new()
+  kitchen.ask("7", :order(recipes))
   kitchen.wait(60)
 
   var end = 0s
@@ -337,24 +323,24 @@ test "whatever the staff ask, each step cooks for its length or is dropped" (
   order: OrderSketch,
   moves: List<Move>,
 ) {
-  var kitchen = Kitchen.new()
-  kitchen.ask(:order(recipes_of(order)))
+  var kitchen = TestKitchen.new()
+  kitchen.ask("7", :order(recipes_of(order)))
   for move in moves {
     match move {
       :wait(seconds) => kitchen.wait(seconds)
-      :control(control, dish) => kitchen.ask(:control(control, dish.map(d => "dish{d}")))
-      :order => kitchen.ask(:order([steak, salad]))
+      :control(control, dish) => kitchen.ask("7", :control(control, dish.map(d => "dish{d}")))
+      :order => kitchen.ask("7", :order([steak, salad]))
     }
   }
 
-  kitchen.ask(:control(:resume, none))
+  kitchen.ask("7", :control(:resume, none))
   kitchen.wait(60)
-  expect kitchen.open_tickets.is_empty()
+  expect kitchen.real.open_tickets.is_empty()
 
   // A cook who follows the prompts keeps each step on the heat for exactly its length.
-  var on_heat = List.filled(kitchen.board.timers.size, 0s)
-  var endings = List.filled(kitchen.board.timers.size, 0)
-  for prompt in kitchen.board.timeline {
+  var on_heat = List.filled(kitchen.board().timers.size, 0s)
+  var endings = List.filled(kitchen.board().timers.size, 0)
+  for prompt in kitchen.board().timeline {
     :timer(id, change, task) = prompt.news else continue
     expect endings[id] == 0
     match change {
@@ -383,8 +369,8 @@ fn time_needed(all: [Timer], id: Size) -> Duration {
 }
 
 // Call this after each entry, with the timers as they were before it.
-fn Kitchen.check_pace(self, before: [Timer]) {
-  all = @board.timers
+fn TestKitchen.check_starts(self, before: [Timer]) {
+  all = @board().timers
   var unfinished = List<(Size, Duration)>()
   for id, timer in all {
     if not timer.is_over() { unfinished.push((id, time_needed(all, id))) }
@@ -404,19 +390,19 @@ test "after any pauses and late orders, a step starts just when it would get ahe
   order: OrderSketch,
   moves: Moves,
 ) {
-  var kitchen = Kitchen.new()
-  kitchen.ask(:order(recipes_of(order)))
+  var kitchen = TestKitchen.new()
+  kitchen.ask("7", :order(recipes_of(order)))
   for move in moves {
     entries = if move is :wait(seconds) { seconds } else { 1 }
     for _ in 0..entries {
-      before = copy kitchen.board.timers
+      before = copy kitchen.board().timers
       match move {
         :wait(_) => kitchen.wait(1)
-        :control(control, dish) => kitchen.ask(:control(control, dish.map(d => "dish{d}")))
-        :order => kitchen.ask(:order([steak, salad]))
+        :control(control, dish) => kitchen.ask("7", :control(control, dish.map(d => "dish{d}")))
+        :order => kitchen.ask("7", :order([steak, salad]))
       }
 
-      kitchen.check_pace(before)
+      kitchen.check_starts(before)
     }
   }
 }
@@ -426,16 +412,49 @@ test "pausing a whole table delays all that's left of it by just that long" (
   paused_at: Seconds,
   length: Seconds,
 ) {
-  var calm = Kitchen.new()
-  calm.ask(:order(recipes_of(order)))
+  var calm = TestKitchen.new()
+  calm.ask("7", :order(recipes_of(order)))
   calm.wait(paused_at)
   var paused = copy calm
-  paused.ask(:control(:pause, none))
+  paused.ask("7", :control(:pause, none))
   paused.wait(length)
-  paused.ask(:control(:resume, none))
-  (calm_from, paused_from) = (calm.board.timeline.size, paused.board.timeline.size)
+  paused.ask("7", :control(:resume, none))
+  (calm_from, paused_from) = (calm.board().timeline.size, paused.board().timeline.size)
   calm.wait(60)
   paused.wait(60)
-  expect paused.board.timeline[paused_from..]
-    == calm.board.timeline[calm_from..].map(told => Prompt { ..told, at: told.at + length * 1s })
+  expect paused.board().timeline[paused_from..]
+    == calm.board().timeline[calm_from..].map(told => Prompt { ..told, at: told.at + length * 1s })
+}
+
+// What a waiter who follows the screen knows of an open table.
+data Guests { wanted: List<Text> = [], have_left: Bool = false }
+
+test "a table is served just the dishes that it still wants, and none once it's canceled" (
+  seed: u64,
+) {
+  var rng = random.new(seed), kitchen = TestKitchen.new(), tables = Map<Text, Guests>()
+  menu = random_menu(edit rng)
+  for _ in 0..60 {
+    kitchen.wait(rng.below(4))
+    kitchen.ask("{rng.below(3)}", random_action(edit rng, menu, may_rush: true))
+    for prompt in kitchen.take_prompts() {
+      edit guests = tables.get_or_insert(prompt.table_name(), Guests {})
+      match prompt.news {
+        :notice(:accepted(request, dishes)) => match request.action {
+          :order(_) => guests.wanted.extend(dishes)
+          :control(:cancel, some(dish)) => guests.wanted.retain(other => other != dish)
+          :control(:cancel, none) => guests = Guests { have_left: true }
+          else => {}
+        }
+        :notice(:ready(_, dishes)) => {
+          expect dishes == guests.wanted
+          guests = Guests {}
+        }
+        else => {}
+      }
+    }
+
+    // The cooks are told at once that there's nothing to serve.
+    expect tables.all((_, guests) => not guests.have_left)
+  }
 }

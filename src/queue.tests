@@ -1,33 +1,13 @@
 // These tests drive the queue through a kitchen, a second at a time.
 import random
-import ./kitchen { Kitchen }
 import ./prompts { Prompt }
 import ./queue_model { Model }
-import ./requests { Action, Control, Recipe, Request, Station, Step }
-
-const fryer = Station { name: "fryer", places: 1 }
-const grill = Station { name: "grill", places: 2 }
-const fries = Recipe { name: "fries", steps: [Step { name: "fry", length: 3s, station: fryer }] }
-const salad = Recipe { name: "salad", steps: [Step { name: "toss", length: 2s }] }
-
-fn Kitchen.ask(edit self, table_name: Str, take action: Action) {
-  @apply(:request(Frozen.of(Request { number: @next_request, table_name, action })))
-}
-
-fn Kitchen.wait(edit self, seconds: Int) {
-  for _ in 0..seconds { @apply(:elapse(1s)) }
-}
-
-fn Kitchen.told(self, table_name: Str) -> Text {
-  @board.timeline
-    .filter(prompt => prompt.table_name() == table_name)
-    .map(prompt => "{prompt.at.seconds()} {prompt.wording()}")
-    .join("\n")
-}
+import ./requests { Action, Recipe, Request, Step }
+import ./test_kitchen { TestKitchen, fries, fryer, grill, random_action, random_menu, salad }
 
 // Table 1 has the fryer for 3s, and table 2 is queued for it.
-fn busy_kitchen() -> Kitchen {
-  var kitchen = Kitchen.new()
+fn busy_kitchen() -> TestKitchen {
+  var kitchen = TestKitchen.new()
   kitchen.ask("1", :order([fries]))
   kitchen.ask("2", :order([fries, salad]))
   kitchen
@@ -49,7 +29,7 @@ test "a queued table that's canceled while paused leaves the queue, and can orde
 }
 
 test "a table has still begun when the only step that it started is dropped" {
-  var kitchen = Kitchen.new()
+  var kitchen = TestKitchen.new()
   kitchen.ask("1", :order([fries]))
   kitchen.ask("2", :order([salad]))
   kitchen.ask("2", :order([fries]))
@@ -96,7 +76,7 @@ test "a rushed table with a place to start on waits, if a later step would have 
 }
 
 test "a rushed table doesn't take a free place that a table which has begun is about to need" {
-  var kitchen = Kitchen.new()
+  var kitchen = TestKitchen.new()
   kitchen.ask("1", :order([steak, fries]))
   kitchen.ask("2", :order([fries]))
   kitchen.ask("2", :rush)
@@ -116,7 +96,7 @@ test "a rushed table waits on a pause that has a later step's place, and then go
 }
 
 test "a second rush doesn't take a free place that the first is booked for" {
-  var kitchen = Kitchen.new()
+  var kitchen = TestKitchen.new()
   kitchen.ask("1", :order([steak]))
   kitchen.ask("2", :order([steak, steak]))
   kitchen.wait(1)
@@ -145,38 +125,12 @@ test "once a rushed table is served, its next order isn't rushed" {
   ]
 }
 
-// Each dish has up to three steps, which may need each other, and most of which need a place.
-fn random_menu(edit rng: random.Rng) -> List<Recipe> {
-  stations: List<Station?> = [fryer, grill, grill, none]
-  List.filled_by(3, d => {
-    steps = List.filled_by(rng.between(1, 3), i => Step {
-      name: "step{i}",
-      length: rng.between(1, 4) * 1s,
-      needs: List.filled_by(i, n => Size(n)).filter(_ => rng.chance(0.6)),
-      station: stations[rng.below(4)],
-    })
-
-    Recipe { name: "dish{d}", steps }
-  })
-}
-
-// Apart from any rushes, half of them are orders.
-fn random_action(edit rng: random.Rng, menu: [Recipe], may_rush: Bool) -> Action {
-  if may_rush and rng.chance(0.3) { return :rush }
-  if rng.chance(0.5) {
-    return :order(List.filled_by(rng.between(1, 2), _ => menu[rng.below(3)]))
-  }
-
-  dish: Text? = if rng.chance(0.5) { menu[rng.below(3)].name } else { none }
-  :control(Control.all[rng.below(3)], dish)
-}
-
 fn is_scheduling(prompt: Prompt) -> Bool {
   prompt.news is :timer(_, :started | :held | :blocked, _) | :notice(:queued(_, _))
 }
 
 test "whatever the staff ask, the starts, holds, waits and bookings are the model's" (seed: u64) {
-  var rng = random.new(seed), kitchen = Kitchen.new(), model = Model.new()
+  var rng = random.new(seed), kitchen = TestKitchen.new(), model = Model.new()
   menu = random_menu(edit rng)
   may_rush = each(false, true)
   for request in 0..=20 {
@@ -189,55 +143,22 @@ test "whatever the staff ask, the starts, holds, waits and bookings are the mode
     for _ in 0..seconds { model.pass_second() }
   }
 
-  expect model.told == kitchen.board.timeline.filter(is_scheduling)
+  expect model.told == kitchen.board().timeline
+    .filter(is_scheduling)
     .map(prompt => "{prompt.at.seconds()} {prompt.table_name()} {prompt.wording()}")
-}
-
-// What a waiter who follows the screen knows of an open table.
-data Guests { wanted: List<Text> = [], have_left: Bool = false }
-
-test "a table is served just the dishes that it still wants, and none once it's canceled" (
-  seed: u64,
-) {
-  var rng = random.new(seed), kitchen = Kitchen.new(), tables = Map<Text, Guests>()
-  menu = random_menu(edit rng)
-  for _ in 0..60 {
-    seen = kitchen.board.timeline.size
-    kitchen.wait(rng.below(4))
-    kitchen.ask("{rng.below(3)}", random_action(edit rng, menu, may_rush: true))
-    for prompt in kitchen.board.timeline[seen..] {
-      edit guests = tables.get_or_insert(prompt.table_name(), Guests {})
-      match prompt.news {
-        :notice(:accepted(request, dishes)) => match request.action {
-          :order(_) => guests.wanted.extend(dishes)
-          :control(:cancel, some(dish)) => guests.wanted.retain(other => other != dish)
-          :control(:cancel, none) => guests = Guests { have_left: true }
-          else => {}
-        }
-        :notice(:ready(_, dishes)) => {
-          expect dishes == guests.wanted
-          guests = Guests {}
-        }
-        else => {}
-      }
-    }
-
-    // The cooks are told at once that there's nothing to serve.
-    expect tables.all((_, guests) => not guests.have_left)
-  }
 }
 
 fn is_start_of(prompt: Prompt, table_name: Str) -> Bool {
   prompt.table_name() == table_name and prompt.news is :timer(_, :started, _)
 }
 
-fn Kitchen.has_begun(self, table_name: Str) -> Bool {
-  @board.timeline.any(prompt => is_start_of(prompt, table_name))
+fn TestKitchen.has_begun(self, table_name: Str) -> Bool {
+  @board().timeline.any(prompt => is_start_of(prompt, table_name))
 }
 
 // Returns the table's starts, waits and finishes, timed from the first of them.
-fn Kitchen.cooking(self, table_name: Str) -> List<Text> {
-  prompts = @board.timeline.filter(prompt => {
+fn TestKitchen.cooking(self, table_name: Str) -> List<Text> {
+  prompts = @board().timeline.filter(prompt => {
     prompt.table_name() == table_name
       and prompt.news is :timer(_, :started | :blocked | :expired, _)
   })
@@ -246,7 +167,7 @@ fn Kitchen.cooking(self, table_name: Str) -> List<Text> {
 }
 
 test "while begun tables are left alone, each cooks as it would in an empty kitchen" (seed: u64) {
-  var rng = random.new(seed), kitchen = Kitchen.new(), asked = Map<Text, List<Action>>()
+  var rng = random.new(seed), kitchen = TestKitchen.new(), asked = Map<Text, List<Action>>()
   menu = random_menu(edit rng)
   may_rush = each(false, true)
   for _ in 0..30 {
@@ -259,12 +180,12 @@ test "while begun tables are left alone, each cooks as it would in an empty kitc
   }
 
   for table_name, _ in asked { kitchen.ask(table_name, :control(:resume, none)) }
-  while kitchen.board.is_counting_down() { kitchen.wait(1) }
-  expect kitchen.board.timers.all(timer => timer.is_over())
+  while kitchen.board().is_counting_down() { kitchen.wait(1) }
+  expect kitchen.board().timers.all(timer => timer.is_over())
 
   // Here a pause keeps every place from the table until it has made the same requests.
   for table_name, actions in asked {
-    var alone = Kitchen.new()
+    var alone = TestKitchen.new()
     blockers = [fryer, grill, grill].map(station => Recipe {
       name: "blocker",
       steps: [Step { name: "block", length: 1s, station }],
@@ -275,14 +196,14 @@ test "while begun tables are left alone, each cooks as it would in an empty kitc
     for action in actions { alone.ask(table_name, action) }
     alone.ask(table_name, :control(:resume, none))
     alone.ask("blockers", :control(:cancel, none))
-    while alone.board.is_counting_down() { alone.wait(1) }
+    while alone.board().is_counting_down() { alone.wait(1) }
     expect kitchen.cooking(table_name) == alone.cooking(table_name)
   }
 }
 
 // Returns when the cooks were last told that the table would begin, unless it waits on a pause.
-fn Kitchen.booked_for(self, table_name: Str) -> Duration? {
-  for _, prompt in reverse @board.timeline {
+fn TestKitchen.booked_for(self, table_name: Str) -> Duration? {
+  for _, prompt in reverse @board().timeline {
     if prompt.news is :notice(:queued(name, wait)) and name == table_name {
       return prompt.at + (try wait)
     }
@@ -292,8 +213,8 @@ fn Kitchen.booked_for(self, table_name: Str) -> Duration? {
 }
 
 // Eight tables order, and then the staff ask for anything at all.
-fn crowded_kitchen(seed: u64) -> Kitchen {
-  var rng = random.new(seed), kitchen = Kitchen.new()
+fn crowded_kitchen(seed: u64) -> TestKitchen {
+  var rng = random.new(seed), kitchen = TestKitchen.new()
   menu = random_menu(edit rng)
   for number in 0..8 { kitchen.ask("{number}", :order([menu[rng.below(3)]])) }
   for _ in 0..rng.below(20) {
@@ -311,8 +232,8 @@ test "a rush never makes its table begin later than it was booked to" (seed: u64
     booked = before.booked_for(table_name) else continue
     var kitchen = copy before
     kitchen.ask(table_name, :rush)
-    while kitchen.board.now < booked { kitchen.wait(1) }
-    since = kitchen.board.timeline[before.board.timeline.size..]
+    while kitchen.board().now < booked { kitchen.wait(1) }
+    since = kitchen.board().timeline[before.board().timeline.size..]
     if since[0].news is :notice(:refused(_, _)) { continue }
     expect since.any(prompt => is_start_of(prompt, table_name))
   }
@@ -321,11 +242,11 @@ test "a rush never makes its table begin later than it was booked to" (seed: u64
 test "rushing a table again, or having its rush in the log twice, changes nothing" (seed: u64) {
   var once = crowded_kitchen(seed)
   var again = copy once
-  first_repeat = once.next_request
+  first_repeat = once.real.next_request
 
   // These are the rushes of tables that are still open, which are repeated last first.
   var rushes = List<Frozen<Request>>()
-  for prompt in once.board.timeline {
+  for prompt in once.board().timeline {
     match prompt.news {
       :notice(:accepted(request, _)) if request.action is :rush => rushes.push(request)
       :notice(:ready(table_name, _)) => rushes.retain(rush => rush.table_name != table_name)
@@ -340,8 +261,7 @@ test "rushing a table again, or having its rush in the log twice, changes nothin
 
   once.wait(60)
   again.wait(60)
-  expect again.board.timeline.size == once.board.timeline.size + rushes.size
-  expect once.board.timeline == again.board.timeline.filter(
-    prompt => not (prompt.answers() is some(number) and number >= first_repeat)
-  )
+  expect again.board().timeline.size == once.board().timeline.size + rushes.size
+  expect once.board().timeline == again.board().timeline
+    .filter(prompt => not (prompt.answers() is some(number) and number >= first_repeat))
 }
