@@ -1,6 +1,6 @@
-import ./kitchen { Command, Kitchen }
 import ./prompts { Change, Task }
 import ./requests { Action, Control, Recipe, Request, Station, Step }
+import ./test_kitchen { TestKitchen }
 
 fn answer(agreed: Duration, number: Size, table_name: Str = "7") -> Prompt {
   request = Request { number, table_name, action: :control(:resume, none) }
@@ -80,38 +80,44 @@ test "serving is due when the last timer was, whichever expiry is listed first" 
   expect judge.lateness(63s, Prompt { at: 60s, news: :notice(:ready("7", [])) }) == 1s
 }
 
-// A real kitchen, and a true clock. `lost` is how long agreed time has stood still since a start.
+// A real kitchen, a true clock, and a judge of the kitchen's prompts.
 type Shift {
-  kitchen: Kitchen = Kitchen.new(),
+  kitchen: TestKitchen = TestKitchen.new(),
   judge: Judge = Judge.new([]),
   now: Duration = 0s,
-  lost: Duration = 0s,
 }
 
-fn Shift.apply(edit self, command: Command) {
-  seen = @kitchen.board.timeline.size
-  @kitchen.apply(command)
-  lost = @lost
-  for prompt in @kitchen.board.timeline[seen..] {
-    late = @judge.lateness(@now, prompt)
-    if prompt.news is :timer(_, :started, _) {
-      expect late == lost
-      @lost = 0s
-    }
-  }
+data Judged { prompt: Prompt, late: Duration }
+
+// The request was made `delay` ago, and has just reached the log.
+fn Shift.ask(
+  edit self,
+  table_name: Str,
+  take action: Action,
+  delay: Duration = 0s,
+) -> List<Judged> {
+  @judge.requests_made_at.push(@now - delay)
+  @kitchen.ask(table_name, action)
+  @judge_new_prompts()
 }
 
-fn Shift.ask(edit self, take action: Action) {
-  number = @judge.requests_made_at.size
-  @judge.requests_made_at.push(@now)
-  @apply(:request(Frozen.of(Request { number, table_name: "7", action })))
+fn Shift.pass_second(edit self) -> List<Judged> {
+  @now += 1s
+  @kitchen.wait(1)
+  @judge_new_prompts()
 }
 
-fn Shift.wait(edit self, seconds: Int) {
-  for _ in 0..seconds {
-    @now += 1s
-    @apply(:elapse(1s))
-  }
+fn Shift.stall(edit self, seconds: Int) { @now += seconds * 1s }
+
+fn Shift.judge_new_prompts(edit self) -> List<Judged> {
+  @kitchen.take_prompts().map(prompt => Judged { prompt, late: @judge.lateness(@now, prompt) })
+}
+
+// `lost` is how long agreed time has stood still since the last start.
+fn check_late_starts(all: [Judged], edit lost: Duration) {
+  starts = all.filter(judged => judged.prompt.news is :timer(_, :started, _))
+  for start in starts { expect start.late == lost }
+  if not starts.is_empty() { lost = 0s }
 }
 
 fn dish(name: Str, length: Duration) -> Recipe {
@@ -127,23 +133,24 @@ test "a start is late by the time lost since the one before, whatever else the t
   holds: Holds,
   moves: Moves,
 ) {
-  var shift = Shift {}
-  shift.ask(:order([dish("roast", 1h)] + holds.map(hold => dish("side", 1h - hold * 1s))))
-  for move in moves {
+  var shift = Shift {}, lost = 0s
+  dishes = [dish("roast", 1h)] + holds.map(hold => dish("side", 1h - hold * 1s))
+  check_late_starts(shift.ask("7", :order(dishes)), edit lost)
+  for move in moves + [:wait(30)] {
     match move {
-      :wait(seconds) => shift.wait(seconds)
+      :wait(seconds) => for _ in 0..seconds { check_late_starts(shift.pass_second(), edit lost) }
       :outage(seconds) => {
-        shift.now += seconds * 1s
-        shift.lost += seconds * 1s
+        shift.stall(seconds)
+        lost += seconds * 1s
       }
-      :order_garnish => shift.ask(:order([dish("garnish", 1s)]))
-      :control_garnish(control) => shift.ask(:control(control, "garnish"))
-      :resume_all => shift.ask(:control(:resume, none))
+      :order_garnish => check_late_starts(shift.ask("7", :order([dish("garnish", 1s)])), edit lost)
+      :control_garnish(control) =>
+        check_late_starts(shift.ask("7", :control(control, "garnish")), edit lost)
+      :resume_all => check_late_starts(shift.ask("7", :control(:resume, none)), edit lost)
     }
   }
 
-  shift.wait(30)
-  expect shift.kitchen.board.timers.count(timer => timer.phase is :running) == holds.size + 1
+  expect shift.kitchen.board().timers.count(timer => timer.phase is :running) == holds.size + 1
 }
 
 type TableNumber = Int where 1 <= it <= 3
@@ -156,39 +163,23 @@ type Turns = List<Turn> where it.size <= 20
 const grill = Station { name: "grill", places: 1 }
 const steak = Recipe { name: "steak", steps: [Step { name: "sear", length: 1m, station: grill }] }
 
-// Returns the prompts that come of the command.
-fn Kitchen.prompts_from(edit self, command: Command) -> List<Prompt> {
-  seen = @board.timeline.size
-  @apply(command)
-  copy @board.timeline[seen..]
-}
-
 test "all that a request brings about, for any table, is as late as it is, and nothing else is" (
   turns: Turns,
 ) {
-  // `undelayed` is told that no request had any delay.
-  var kitchen = Kitchen.new(), judge = Judge.new([]), undelayed = Judge.new([]), now = 0s
-  for number, turn in turns {
-    for _ in 0..turn.ran {
-      now += 1s
-      for prompt in kitchen.prompts_from(:elapse(1s)) {
-        expect judge.lateness(now, prompt) == undelayed.lateness(now, prompt)
-      }
-    }
-
-    now += turn.lost * 1s
-    judge.requests_made_at.push(now - turn.delay * 1s)
-    undelayed.requests_made_at.push(now)
+  // `undelayed` has the same log, but none of its requests had any delay.
+  var shift = Shift {}, undelayed = Shift {}
+  for turn in turns {
+    for _ in 0..turn.ran { expect shift.pass_second() == undelayed.pass_second() }
+    shift.stall(turn.lost)
+    undelayed.stall(turn.lost)
     action: Action = match turn.wish {
       :order => :order([steak])
       :control(control) => :control(control, none)
       :rush => :rush
     }
 
-    request = Request { number, table_name: "{turn.table_number}", action }
-    for prompt in kitchen.prompts_from(:request(Frozen.of(request))) {
-      expect judge.lateness(now, prompt) == turn.delay * 1s
-      expect undelayed.lateness(now, prompt) == 0s
-    }
+    (table_name, delay) = ("{turn.table_number}", turn.delay * 1s)
+    for judged in shift.ask(table_name, action, delay) { expect judged.late == delay }
+    for judged in undelayed.ask(table_name, action) { expect judged.late == 0s }
   }
 }
