@@ -2,7 +2,7 @@
 part kitchen_rules
 
 import ./prompts { Refusal }
-import ./queue { Queue }
+import ./queue { Changes, Queue, Scope }
 import ./requests { Recipe, Request, horizon, slowest, tick }
 import ./ticket {
   Ticket, are_steps_of, controlled, dish_is_unfinished, has_to_wait, is_scheduled, leaves_alone,
@@ -119,19 +119,22 @@ pub fn Kitchen.apply(edit self, command: Command) uses nothing {
   }
 
   match command {
-    :elapse(elapsed) => @advance(elapsed)
+    :elapse(elapsed) => {
+      @advance(elapsed)
+      @queue.release(@board.now)
+      @schedule(none)
+    }
     :request(request) => {
       // Nothing here relies on a leader to leave out a request's repeats.
       if request.number != @next_request { return }
-      if @open_tickets.has(request.table_name) { @queue.forget_forecast() }
+      was_open = @open_tickets.has(request.table_name)
       @carry_out(request) catch refusal { @board.announce(:refused(request, refusal)) }
       @next_request += 1
-      @queue.look_ahead(request.table_name, @open_tickets, @board)
+      scope: Scope = if was_open { :everyone } else { :newcomer(request.table_name) }
+      changes = @queue.rebook(scope, @open_tickets, @board)
+      @schedule(changes)
     }
   }
-
-  @queue.release(@board.now)
-  @schedule(is_after_request: command is :request(_))
 }
 
 // `apply` in the form that claims can call. To a proof, it's none if that call wouldn't return.
@@ -284,7 +287,9 @@ fn Kitchen.add_dish(edit self, table_name: Text, recipe: Recipe) -> Text {
   open.add(edit @board, recipe)
 }
 
-fn Kitchen.schedule(edit self, is_after_request: Bool) {
+// Gives each table its prompts, oldest first. `rebooked` is what a request did to the bookings. A
+// tick has none, and leaves a table that's still queued with nothing to be told.
+fn Kitchen.schedule(edit self, rebooked: Changes?) {
   spec earlier = old @board.timers
   claim @board.now == old @board.now and extends(@board.timeline, old @board.timeline)
   claim @next_request == old @next_request and @board.timers.size == earlier.size
@@ -325,8 +330,8 @@ fn Kitchen.schedule(edit self, is_after_request: Bool) {
     spec before = @board.timers
     if not @queue.has(open.table_name) {
       open.schedule(edit @board)
-    } else if is_after_request {
-      @queue.announce(open.table_name, edit @board)
+    } else if rebooked is some(changes) {
+      changes.announce(open.table_name, edit @board)
       open.hold(edit @board)
     }
 

@@ -9,11 +9,20 @@ import ./timers { Board, extends }
 
 // `begins` is an agreed time, or none if the table waits on a pause. `rush` is the number of the
 // request that first rushed the table.
-data Booking { begins: Duration?, was_changed: Bool = false, rush: Size? = none }
+data Booking { begins: Duration?, rush: Size? = none }
+
+// A table that opens is booked behind the rest, so it moves none of them. A request for a table
+// that's already open may move any booking.
+pub type Scope = newcomer(table_name: Text) | everyone
+
+// The bookings that one request made or moved, each with its new `begins`.
+pub type Changes { begins: Map<Text, Duration?> = Map() }
 
 pub type Queue {
   bookings: Map<Text, Booking> = Map(),  // The oldest comes first.
-  load: Load? = none,  // The places that begun and booked tables take, by agreed time.
+  // The places that begun and booked tables take, by agreed time. It's only worked out once there's
+  // a table to book.
+  load: Load? = none,
 }
 
 pub fn Queue.new() -> Queue { Queue {} }
@@ -22,7 +31,7 @@ pub fn Queue.has(self, table_name: Text) -> Bool { @bookings.has(table_name) }
 // The number of the request that rushed the table, if it's queued and one did.
 pub spec fn Queue.rush_of(self, table_name: Text) -> Size? { (try @bookings.get(table_name)).rush }
 
-// The table expects to begin at once, until the queue looks ahead.
+// The table expects to begin at once, until it's booked.
 pub fn Queue.join(edit self, table_name: Text, now: Duration) {
   claim every name: Text { @has(name) == (name == table_name or (old self).has(name)) }
   claim every name: Text {
@@ -56,34 +65,48 @@ pub fn Queue.release(edit self, now: Duration) {
   @bookings.retain((_, booking) => not (booking.begins is some(time) and time <= now))
 }
 
-// Call this when a request is for a table that's already open, as that may move any booking.
-pub fn Queue.forget_forecast(edit self) { @load = none }
+// Brings the bookings up to date after a request, and lets out the tables that can begin at once.
+// The tickets are in order of age, oldest first.
+pub fn Queue.rebook(edit self, scope: Scope, tickets: Map<Text, Ticket>, board: Board) -> Changes {
+  claim every name: Text { (old self).has(name) or not @has(name) }
+  claim every name: Text { @rush_of(name) == (old self).rush_of(name) or not @has(name) }
 
-// Brings the bookings up to date after a request. The tickets are in order of age, oldest first.
-pub fn Queue.look_ahead(edit self, asking_table: Text, tickets: Map<Text, Ticket>, board: Board) {
+  names: List<Text> = match scope {
+    :newcomer(table_name) => if @has(table_name) { [table_name] } else { [] }
+    :everyone => {
+      @load = none
+      @booking_order()
+    }
+  }
+
+  changes = @book(names, tickets, board)
+  @release(board.now)
+  changes
+}
+
+// Books these tables in turn, into the places that the load leaves.
+fn Queue.book(edit self, names: [Text], tickets: Map<Text, Ticket>, board: Board) -> Changes {
   claim every name: Text { @has(name) == (old self).has(name) }
   claim every name: Text { @rush_of(name) == (old self).rush_of(name) }
 
-  if @bookings.is_empty() { return }
-  for _, edit booking in @bookings { booking.was_changed = false }
-
-  // While the last forecast stands, only a table that has just joined needs a booking.
-  names: List<Text> = if @load is none { @booking_order() } else { [asking_table] }
+  var changes = Changes {}
+  if names.is_empty() { return changes }
   var load = @load.take() else @load_of_begun(tickets, board)
   for name in names {
-    edit booking = @bookings.get(name) else continue
+    edit booking = @bookings.get(name) else panic("only a queued table is booked")
     open = tickets.get(name) else panic("a queued table has an open order")
-    was = booking.begins
-    booking.begins = if open.has_paused_dish(board) {
+    begins = if open.has_paused_dish(board) {
       none
     } else {
       load.book(plan(open, board), board.now)
     }
 
-    booking.was_changed = booking.begins != was
+    if begins != booking.begins { changes.begins[name] = begins }
+    booking.begins = begins
   }
 
   @load = load
+  changes
 }
 
 // Rushed tables come first, in the order of their rushes, and then the others, oldest first. That's
@@ -117,12 +140,12 @@ fn plan(open: Ticket, board: Board) -> Load {
   alone.run()
 }
 
-// Tells the cooks of the table's booking, if the last look ahead changed it.
-pub fn Queue.announce(self, table_name: Text, edit board: Board) {
+// Tells the cooks of the table's booking, if it's one of these.
+pub fn Changes.announce(self, table_name: Text, edit board: Board) {
   claim board.now == old board.now and extends(board.timeline, old board.timeline)
   claim board.timers == old board.timers
 
-  if @bookings.get(table_name) is some(booking) and booking.was_changed {
-    board.announce(:queued(table_name, booking.begins.map(time => time - board.now)))
+  if @begins.get(table_name) is some(begins) {
+    board.announce(:queued(table_name, begins.map(time => time - board.now)))
   }
 }

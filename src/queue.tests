@@ -52,6 +52,18 @@ test "waiting on a pause is announced once, though the reason changes" {
     == ["0 queued: begins in 0:03.00", "0 queued: waits on a pause", "1 queued: begins in 0:02.00"]
 }
 
+test "a booking is announced once, whatever other tables then ask" {
+  var kitchen = busy_kitchen()
+  kitchen.wait(1)
+  kitchen.ask("3", :order([fries]))
+  kitchen.ask("4", :order([salad]))
+  kitchen.ask("5", :rush)
+  kitchen.ask("1", :control(:resume, none))
+  kitchen.wait(1)
+  expect kitchen.told().lines().filter(line => line.contains("queued"))
+    == ["0 queued: begins in 0:03.00", "1 queued: begins in 0:05.00"]
+}
+
 test "a request that comes part of the way through a tick is looked ahead from" {
   var kitchen = busy_kitchen()
   kitchen.apply(:elapse(1ms))
