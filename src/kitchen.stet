@@ -3,7 +3,7 @@ part kitchen_rules
 
 import ./prompts { Refusal }
 import ./queue { Changes, Queue, Scope }
-import ./requests { Recipe, Request, horizon, slowest, tick }
+import ./requests { Control, Recipe, Request, horizon, slowest, tick }
 import ./ticket {
   Ticket, are_steps_of, controlled, dish_is_unfinished, has_to_wait, is_scheduled, leaves_alone,
 }
@@ -209,59 +209,66 @@ fn Kitchen.carry_out(edit self, request: Frozen<Request>) {
   }
 
   match request.action {
-    :order(recipes) => {
-      // A table that needs no places has nothing to queue for.
-      is_opening = not @open_tickets.has(request.table_name)
-      if is_opening and recipes.any(recipe => recipe.uses_station()) {
-        @queue.join(request.table_name, @board.now)
-      }
-
-      var dishes = List<Text>()
-      for d, recipe in recipes {
-        spec first = old @board.timers.size
-
-        invariant @board.timers.size == first + count_steps(recipes[..d])
-
-        spec name = request.table_name
-        spec time = (old self).time_left(name)
-
-        invariant every other: Text {
-          other == name or @open_tickets.get(other) == (old @open_tickets).get(other)
-        }
-
-        invariant if (old self).is_unstarted(name) { @is_unstarted(name) }
-        invariant if (old self).is_on_course(name) and (old self).is_in_time(recipes, name) {
-          @is_in_step(name) and @time_left(name) == max(time, slowest(recipes[..d]))
-        }
-
-        invariant every k in 0..d {
-          are_steps_of(
-            @board.timers,
-            first + count_steps(recipes[..k]),
-            recipes[k],
-            request.table_name,
-          )
-        }
-
-        dishes.push(@add_dish(request.table_name, recipe))
-      }
-
-      @board.announce(:accepted(request, dishes))
-    }
-    :control(control, dish) => {
-      edit open = @open_tickets.get(request.table_name) else fail Refusal.no_open_order
-      dishes = open.select(@board, dish)
-      @board.announce(:accepted(request, dishes))
-      open.control(edit @board, control, dishes)
-      if control is :cancel and dish is none { open.call_off() }
-    }
-    :rush => {
-      open = @open_tickets.get(request.table_name) else fail Refusal.no_open_order
-      if not @queue.has(request.table_name) { fail Refusal.already_begun }
-      @queue.rush(request.table_name, request.number)
-      @board.announce(:accepted(request, open.select(@board, none)))
-    }
+    :order(recipes) => @take_order(request, recipes)
+    :control(:cancel, none) => @cancel_table(request)
+    :control(control, dish) => @control_dishes(request, control, dish)
+    :rush => @rush(request)
   }
+}
+
+fn Kitchen.cancel_table(edit self, request: Frozen<Request>) {
+  edit open = @open_tickets.get(request.table_name) else fail Refusal.no_open_order
+  @board.announce(:accepted(request, open.select(@board, none)))
+  open.call_off(edit @board)
+}
+
+fn Kitchen.control_dishes(edit self, request: Frozen<Request>, control: Control, dish: Text?) {
+  open = @open_tickets.get(request.table_name) else fail Refusal.no_open_order
+  dishes = open.select(@board, dish)
+  @board.announce(:accepted(request, dishes))
+  open.control(edit @board, control, dishes)
+}
+
+fn Kitchen.rush(edit self, request: Frozen<Request>) {
+  open = @open_tickets.get(request.table_name) else fail Refusal.no_open_order
+  if not @queue.has(request.table_name) { fail Refusal.already_begun }
+  @queue.rush(request.table_name, request.number)
+  @board.announce(:accepted(request, open.select(@board, none)))
+}
+
+fn Kitchen.take_order(edit self, request: Frozen<Request>, recipes: [Recipe]) {
+  // A table that needs no places has nothing to queue for.
+  is_opening = not @open_tickets.has(request.table_name)
+  if is_opening and recipes.any(recipe => recipe.uses_station()) {
+    @queue.join(request.table_name, @board.now)
+  }
+
+  var dishes = List<Text>()
+  for d, recipe in recipes {
+    spec first = old @board.timers.size
+
+    invariant @board.timers.size == first + count_steps(recipes[..d])
+
+    spec name = request.table_name
+    spec time = (old self).time_left(name)
+
+    invariant every other: Text {
+      other == name or @open_tickets.get(other) == (old @open_tickets).get(other)
+    }
+
+    invariant if (old self).is_unstarted(name) { @is_unstarted(name) }
+    invariant if (old self).is_on_course(name) and (old self).is_in_time(recipes, name) {
+      @is_in_step(name) and @time_left(name) == max(time, slowest(recipes[..d]))
+    }
+
+    invariant every k in 0..d {
+      are_steps_of(@board.timers, first + count_steps(recipes[..k]), recipes[k], request.table_name)
+    }
+
+    dishes.push(@add_dish(request.table_name, recipe))
+  }
+
+  @board.announce(:accepted(request, dishes))
 }
 
 fn Kitchen.add_dish(edit self, table_name: Text, recipe: Recipe) -> Text {
@@ -309,6 +316,7 @@ fn Kitchen.schedule(edit self, rebooked: Changes?) {
     if is_done(@board.timers, table_name) { @is_on_course(table_name) }
   }
 
+  var has_served = false
   for _, open in @open_tickets {
     invariant @board.timers.size == earlier.size
     invariant every id, was in earlier { is_scheduled(@board.timers[id], was) }
@@ -328,7 +336,10 @@ fn Kitchen.schedule(edit self, rebooked: Changes?) {
     }
 
     spec before = @board.timers
-    if not @queue.has(open.table_name) {
+    if open.is_over(@board) {
+      open.serve(edit @board)
+      has_served = true
+    } else if not @queue.has(open.table_name) {
       open.schedule(edit @board)
     } else if rebooked is some(changes) {
       changes.announce(open.table_name, edit @board)
@@ -347,5 +358,5 @@ fn Kitchen.schedule(edit self, rebooked: Changes?) {
     }
   }
 
-  @open_tickets.retain((_, open) => not open.is_over(@board))
+  if has_served { @open_tickets.retain((_, open) => not open.is_over(@board)) }
 }

@@ -13,11 +13,7 @@ import ./timers { Board, Timer, after, extends, keeps_steps }
 type Stage { id: TimerId, following: Duration }
 type Dish { name: Text, recipe_name: Text, stages: List<Stage> }
 
-pub type Ticket {
-  pub readonly table_name: Text,
-  dishes: List<Dish> = [],
-  is_called_off: Bool = false,
-}
+pub type Ticket { pub readonly table_name: Text, dishes: List<Dish> = [] }
   claim every a in @dishes {
     every b in @dishes {
       every first in a.stages {
@@ -286,8 +282,19 @@ pub fn Ticket.control(self, edit board: Board, control: Control, names: [Text]) 
   }
 }
 
-// Its guests have left, so even its cooked dishes aren't to be served.
-pub fn Ticket.call_off(edit self) { @is_called_off = true }
+// Cancels every dish. The guests have left, so even the cooked ones come off the ticket.
+pub fn Ticket.call_off(edit self, edit board: Board) {
+  proved require @is_on(board.timers)
+
+  @control(edit board, :cancel, @dishes.map(dish => dish.name))
+  @dishes.clear()
+}
+
+// Call this once every step is over. It leaves out the dishes that were canceled.
+pub fn Ticket.serve(self, edit board: Board) {
+  cooked = @dishes.filter(dish => dish.is_cooked(board))
+  board.announce(:ready(@table_name, cooked.map(dish => dish.name)))
+}
 
 fn Stage.lead(self, board: Board) -> Duration { board.timers[@id].left + @following }
 
@@ -346,8 +353,8 @@ pub spec fn is_scheduled(now: Timer, was: Timer) -> Bool {
       and now == Timer { ..was, phase: now.phase })
 }
 
-// Starts the steps that are due, and holds those that could start but would finish too soon. If
-// every step is over, it has the table served. It's inline as it runs for each table at each tick.
+// Starts the steps that are due, and holds those that could start but would finish too soon. It's
+// inline as it runs for each table at each tick.
 pub inline fn Ticket.schedule(self, edit board: Board) {
   spec earlier = old board.timers
   proved require @is_on(earlier)
@@ -366,11 +373,7 @@ pub inline fn Ticket.schedule(self, edit board: Board) {
   }
 
   leads = @leads(board)
-  longest = leads.longest else {
-    to_serve = @dishes.filter(dish => not @is_called_off and dish.is_cooked(board))
-    board.announce(:ready(@table_name, to_serve.map(dish => dish.name)))
-    return
-  }
+  longest = leads.longest else return
 
   // While the table waits for a paused dish, anything that started would get ahead of it.
   is_stalled = leads.longest_paused == longest
