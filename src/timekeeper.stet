@@ -64,22 +64,36 @@ pub fn Timekeeper.hear(edit self, report: ClockReport) {
     if id != report.from { @witnesses.get(id) == (old @witnesses).get(id) }
   }
 
-  var witness = Witness { latest: report, heard_at: @uptime }
-  if @witnesses.get(report.from) is some(was) {
-    if (report.boot, report.uptime) <= (was.latest.boot, was.latest.uptime) { return }
-    theirs = report.uptime - was.latest.uptime
-    ours = @uptime - was.heard_at
-    if report.boot == was.latest.boot
-        and ours <= largest_credible_ratio * (theirs + longest_delay) {
-      // Either this report was delayed or its clock has no say. A later one will tell which.
-      if ours > largest_credible_ratio * theirs { return }
-      witness.lead = remembered(was.lead + theirs - ours)
-    }
+  verdict = @witnesses.get(report.from).map(was => was.judge(report, @uptime)) else :start_afresh
+  lead = match verdict {
+    :ignore | :put_off => return
+    :count(lead) => lead
+    :start_afresh => 0s
   }
 
-  @witnesses[report.from] = witness
+  @witnesses[report.from] = Witness { latest: report, heard_at: @uptime, lead }
   @reports_this_tick.increment(report.from)
 }
+
+// What to do with a follower's report.
+type Verdict =
+  | ignore                 // It was repeated or overtaken.
+  | put_off                // A later one will tell if it was delayed, or its clock has no say.
+  | count(lead: Duration)  // It says how far ahead its sender is now.
+  | start_afresh           // Its sender is new, has restarted or has no say.
+
+// `now` is the leader's uptime.
+fn Witness.judge(self, report: ClockReport, now: Duration) -> Verdict {
+  if (report.boot, report.uptime) <= (@latest.boot, @latest.uptime) { return :ignore }
+  if report.boot != @latest.boot { return :start_afresh }
+  theirs = report.uptime - @latest.uptime
+  ours = now - @heard_at
+  if is_credible(theirs, ours) { return :count(remembered(@lead + theirs - ours)) }
+  if is_credible(theirs + longest_delay, ours) { :put_off } else { :start_afresh }
+}
+
+// Whether a follower's clock has a say, if it measured `theirs` while the leader measured `ours`.
+fn is_credible(theirs: Duration, ours: Duration) -> Bool { ours <= largest_credible_ratio * theirs }
 
 // Whether its time is standing still while a follower's passes.
 pub fn Timekeeper.is_stuck(self) -> Bool {

@@ -117,3 +117,21 @@ test "a report that was repeated or overtaken changes nothing" {
   keeper.hear(ClockReport { from: 1, to: 0, boot, uptime })
   expect keeper.witnesses == before
 }
+
+// The witness was 300ms ahead at its last report, of 10s, which the leader heard at 20s.
+fn verdict_on(boot: Size, uptime: Duration, now: Duration) -> Verdict {
+  latest = ClockReport { from: 1, to: 0, boot: 1, uptime: 10s }
+  witness = Witness { latest, heard_at: 20s, lead: 300ms }
+  witness.judge(ClockReport { ..latest, boot, uptime }, now)
+}
+
+test verdict_on {
+  1, 10s, 21s         => :ignore
+  0, 11s, 21s         => :ignore
+  2, 11s, 21s         => :start_afresh
+  1, 10200ms, 20100ms => :count(400ms)
+  1, 10200ms, 21200ms => :count(-700ms)
+  1, 10200ms, 21201ms => :put_off
+  1, 10200ms, 27200ms => :put_off
+  1, 10200ms, 27201ms => :start_afresh
+}
