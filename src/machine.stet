@@ -1,8 +1,7 @@
 // A simulated computer that runs one server. It has a faulty clock, and can crash or be cut off.
 import random
-import ./raft { ServerId }
 import ./scenario { Drift, Fault }
-import ./server { Disk, Server }
+import ./server { Disk, Server, Setup }
 
 const forever = Duration.from_ms(Int.max_value())
 
@@ -18,29 +17,16 @@ fn FaultyClock.reading(self, now: Duration) -> Moment { Moment.epoch() + now + @
 type Power = on(Server) | off(Disk, until: Duration)
 
 pub type Machine {
-  id: ServerId,
-  cluster_size: Size,
-  shortest_round_trip: Duration,
+  setup: Setup,
   clock: FaultyClock = FaultyClock {},
   rng: random.Rng,  // This gives each boot its own election timeouts.
   power: Power,
   isolated_until: Duration? = none,
 }
 
-pub fn Machine.new(
-  id: ServerId,
-  cluster_size: Size,
-  shortest_round_trip: Duration,
-  seed: u64,
-) -> Machine {
-  reading = FaultyClock {}.reading(0s)
-  Machine {
-    id,
-    cluster_size,
-    shortest_round_trip,
-    rng: random.new(seed),
-    power: :on(Server.boot(id, cluster_size, shortest_round_trip, Disk.new(), reading, seed)),
-  }
+pub fn Machine.new(setup: Setup, seed: u64) -> Machine {
+  booted = Server.boot(setup, Disk.new(), FaultyClock {}.reading(0s), seed)
+  Machine { setup, rng: random.new(seed), power: :on(booted) }
 }
 
 // Returns none while the machine is down.
@@ -76,7 +62,7 @@ pub fn Machine.restart_if_due(edit self, now: Duration) -> Bool {
   if now < until { return false }
   kept = replace(edit disk, Disk.new())
   reading = @clock.reading(now)
-  @power = :on(Server.boot(@id, @cluster_size, @shortest_round_trip, kept, reading, @rng.next()))
+  @power = :on(Server.boot(@setup, kept, reading, @rng.next()))
   true
 }
 

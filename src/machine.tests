@@ -1,5 +1,7 @@
+const first_of_three = Setup { id: 0, cluster_size: 3 }
+
 test "skews and drifts add up" {
-  var machine = Machine.new(0, 3, 0s, 1)
+  var machine = Machine.new(first_of_three, 1)
   machine.suffer(10s, :drift(20_000))
   machine.suffer(20s, :skew(-3h))
   machine.suffer(110s, :drift(-500_000))
@@ -8,7 +10,7 @@ test "skews and drifts add up" {
 }
 
 test "overlapping crashes last until the last one ends" {
-  var machine = Machine.new(0, 3, 0s, 1)
+  var machine = Machine.new(first_of_three, 1)
   machine.suffer(0s, :crash(10s))
   machine.suffer(1s, :crash(2s))
   expect not machine.restart_if_due(9s) and machine.server() is none
@@ -18,7 +20,7 @@ test "overlapping crashes last until the last one ends" {
 }
 
 test "an isolated machine keeps running, and a restart doesn't reconnect it" {
-  var machine = Machine.new(0, 3, 0s, 1)
+  var machine = Machine.new(first_of_three, 1)
   machine.suffer(0s, :isolate(10s))
   machine.suffer(1s, :isolate(1s))
   expect machine.server() is not none and not machine.is_reachable()

@@ -50,6 +50,13 @@ spec fn is_replay_of(replica: Replica, log: [Entry]) -> Bool {
     and identical(replica.kitchen, expected)
 }
 
+// What a server is told of its cluster each time that it boots.
+pub data Setup {
+  id: ServerId,
+  cluster_size: Size,
+  shortest_round_trip: Duration = 0s,  // No commit can be quicker than this.
+}
+
 // What survives a crash.
 pub type Disk { saved: Saved<Command>, checkpoint: Replica, boots: Size = 0 }
   claim is_replay_of(@checkpoint, @saved.log)
@@ -65,8 +72,8 @@ spec fn time_in(entries: [Entry]) -> Int {
 spec data Tenure { inherited: Int = 0, counted: Int = 0 }
 
 pub type Server {
+  pub readonly setup: Setup,
   pub readonly node: Node<Command>,
-  pub readonly shortest_round_trip: Duration,  // No commit can be quicker than this.
   stopwatch: Stopwatch,
   timekeeper: Timekeeper,
   unlogged: Duration = 0s,  // Time that this leader has counted, but that isn't yet a whole tick.
@@ -77,6 +84,10 @@ pub type Server {
   // Its kitchen is exactly its committed entries, and its checkpoint is the first so many of them.
   claim @replica.applied == @node.committed and is_replay_of(@replica, @node.saved.log)
   claim @checkpoint.applied <= @node.committed and is_replay_of(@checkpoint, @node.saved.log)
+
+  // It stays the server that it was set up as.
+  claim every method { @setup == old @setup }
+  claim @node.id == @setup.id and @node.state().cluster_size == @setup.cluster_size
 
   // Its timekeeper's majorities are of all the servers.
   claim @timekeeper.cluster_size == @node.state().cluster_size
@@ -94,12 +105,11 @@ pub type Server {
 
   // A leader never adds an eleventh uncommitted entry, apart from one for each 100ms that every
   // commit has to take. That limits how early a step can end.
-  claim every method { @shortest_round_trip == old @shortest_round_trip }
   claim every method {
     if (old @node).is_leader()
         and @node.is_leader()
         and @node.saved.log.size > old @node.saved.log.size {
-      @node.saved.log.size - old @node.committed <= 10 + @shortest_round_trip / 100ms
+      @node.saved.log.size - old @node.committed <= 10 + @setup.shortest_round_trip / 100ms
     }
   }
 
@@ -131,22 +141,15 @@ spec fn Server.tenure_if_leading(self) -> Tenure {
   if @node.is_leader() { @tenure } else { Tenure { inherited: @node.saved.log.size } }
 }
 
-pub fn Server.boot(
-  id: ServerId,
-  cluster_size: Size,
-  shortest_round_trip: Duration,
-  take disk: Disk,
-  clock: Moment,
-  seed: u64,
-) -> Server {
+pub fn Server.boot(setup: Setup, take disk: Disk, clock: Moment, seed: u64) -> Server {
   claim result.stopwatch.last_reading == clock
 
   Disk { saved, checkpoint, boots } = take disk
   Server {
-    node: Node.new(id, cluster_size, saved, seed, committed: checkpoint.applied),
-    shortest_round_trip,
+    setup,
+    node: Node.new(setup.id, setup.cluster_size, saved, seed, committed: checkpoint.applied),
     stopwatch: Stopwatch.new(clock),
-    timekeeper: Timekeeper.new(id, cluster_size, boot: boots),
+    timekeeper: Timekeeper.new(setup.id, setup.cluster_size, boot: boots),
     replica: checkpoint,
     checkpoint,
   }
@@ -239,7 +242,7 @@ fn Server.has_request(self, number: Size) -> Bool {
 
 fn Server.can_append(self) -> Bool {
   uncommitted = @node.saved.log.size - @node.committed
-  @node.is_leader() and uncommitted < longest_backlog + @shortest_round_trip / tick
+  @node.is_leader() and uncommitted < longest_backlog + @setup.shortest_round_trip / tick
 }
 
 fn apply_committed(node: Node<Command>, edit replica: Replica, edit checkpoint: Replica) {

@@ -6,12 +6,17 @@ type Rack { servers: List<Server>, now: Duration = 0s }
 fn clock_of(id: Int, now: Duration) -> Moment { Moment.epoch() + id * 5h + now }
 
 fn Rack.new(size: Size, shortest_round_trip: Duration = 0s) -> Rack {
-  Rack {
-    servers: List.filled_by(
-      size,
-      id => Server.boot(id, size, shortest_round_trip, Disk.new(), clock_of(id, 0s), u64(id)),
-    ),
-  }
+  servers = List.filled_by(size, id => {
+    setup = Setup { id, cluster_size: size, shortest_round_trip }
+    Server.boot(setup, Disk.new(), clock_of(id, 0s), u64(id))
+  })
+
+  Rack { servers }
+}
+
+fn Rack.restart(edit self, id: ServerId) {
+  setup = @servers[id].setup
+  @servers[id] = Server.boot(setup, @servers[id].crash(), clock_of(id, @now), 1)
 }
 
 // Every server runs, but only those in `connected` hear each other.
@@ -71,7 +76,8 @@ test "a leader that's cut off piles up no more than a second, and the shortest r
 test "a restarted server knows that the entries in its checkpoint are committed" {
   var rack = Rack.new(1)
   rack.run(70s, [0])
-  restarted = Server.boot(0, 1, 0s, rack.servers[0].crash(), clock_of(0, rack.now), 1)
+  rack.restart(0)
+  restarted = rack.servers[0]
   expect restarted.replica.applied == 600 and restarted.node.committed == 600
 }
 
@@ -85,7 +91,7 @@ test "a restart rebuilds the same timeline from the checkpoint and the log" {
   timeline = copy rack.servers[0].kitchen().board.timeline
   expect timeline.last()?.wording() == "serve rice"
 
-  rack.servers[0] = Server.boot(0, 1, 0s, rack.servers[0].crash(), clock_of(0, rack.now), 1)
+  rack.restart(0)
   expect rack.servers[0].kitchen().board.timeline.last()?.wording() == "rice: start boil"
   rack.run(3s, [0])
   expect rack.servers[0].kitchen().board.timeline == timeline

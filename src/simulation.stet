@@ -8,7 +8,7 @@ import ./raft { ServerId, Term }
 import ./requests { Request }
 import ./scenario { ClusterSize, Conditions, Cue, Fault, Scenario, Target, longest_run }
 import ./screen { Screen }
-import ./server { Message }
+import ./server { Message, Setup }
 import ./stopwatch
 import ./terminal { Terminal }
 import ./timekeeper { ClockReport }
@@ -66,9 +66,11 @@ fn World.new(
   chaos_interval: Interval? = none,
 ) -> World {
   var rng = random.new(seed)
-  round_trip = conditions.shortest_round_trip()
+  shortest_round_trip = conditions.shortest_round_trip()
   World {
-    machines: List.filled_by(servers, id => Machine.new(id, servers, round_trip, rng.next())),
+    machines: List.filled_by(servers, id => {
+      Machine.new(Setup { id, cluster_size: servers, shortest_round_trip }, rng.next())
+    }),
     network: Network.new<Packet>(conditions, rng.next()),
     chaos: chaos_interval.map(interval => Chaos.new(interval, servers, rng.next())),
     screen: Screen.new(servers),

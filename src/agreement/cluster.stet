@@ -3,7 +3,7 @@
 import /src/kitchen { Command }
 import /src/raft { ServerId }
 import /src/requests { Request }
-import /src/server { Disk, Entry, Message, Server, later_entries_only_add }
+import /src/server { Disk, Entry, Message, Server, Setup, later_entries_only_add }
 import /src/timekeeper { ClockReport }
 import /src/timers { extends }
 import ./protocol { State, leads_to }
@@ -49,7 +49,8 @@ pub fn Cluster.new(starts: [(Moment, u64)], shortest_round_trip: Duration) -> Cl
     invariant servers.size == id
     invariant every i, server in servers { safety.is_new(server.node.state(), i, starts.size) }
 
-    servers.push(Server.boot(id, starts.size, shortest_round_trip, Disk.new(), clock, seed))
+    setup = Setup { id, cluster_size: starts.size, shortest_round_trip }
+    servers.push(Server.boot(setup, Disk.new(), clock, seed))
   }
 
   proof safety.start_is_sound(states_of(servers))
@@ -63,7 +64,6 @@ pub fn Cluster.play(edit self, id: ServerId, event: Event) {
   spec was = @servers[id].node.state()
   spec heard: Message? = if event is :receive(position) { @sent.get(position) } else { none }
   proof safety.sending_keeps_sound(start, id)
-  size = @servers.size
   match event {
     :wake(clock) => @servers[id].wake(clock)
     :submit(request) => @servers[id].submit(request)
@@ -71,7 +71,7 @@ pub fn Cluster.play(edit self, id: ServerId, event: Event) {
     :receive(position) => @servers[id].receive(@sent[position])
     :send_clock_report => { _ = @servers[id].take_clock_report() }
     :hear(report) => @servers[id].hear(report)
-    :restart(clock, seed) => @servers[id] = restarted(copy @servers[id], id, size, clock, seed)
+    :restart(clock, seed) => @servers[id] = restarted(copy @servers[id], clock, seed)
   }
 
   spec before = Snapshot { ..start, sent: @sent }
@@ -87,19 +87,12 @@ pub fn Cluster.play(edit self, id: ServerId, event: Event) {
   if node.committed > @agreed.size { @agreed = copy node.saved.log[..node.committed] }
 }
 
-fn restarted(
-  take server: Server,
-  id: ServerId,
-  cluster_size: Size,
-  clock: Moment,
-  seed: u64,
-) -> Server {
+fn restarted(take server: Server, clock: Moment, seed: u64) -> Server {
   spec was = (old server).node.state()
-  proved require was.id == id and was.cluster_size == cluster_size
   claim leads_to(was, result.node.state(), none)
 
-  shortest_round_trip = server.shortest_round_trip
-  booted = Server.boot(id, cluster_size, shortest_round_trip, server.crash(), clock, seed)
+  setup = server.setup
+  booted = Server.boot(setup, server.crash(), clock, seed)
   spec emptied = State { ..was, outbox: [] }
   prove leads_to(was, emptied, none) and leads_to(emptied, booted.node.state(), none)
   booted
