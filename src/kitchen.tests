@@ -344,7 +344,7 @@ test "whatever the staff ask, each step cooks for its length or is dropped" (
     :timer(id, change, task) = prompt.news else continue
     expect endings[id] == 0
     match change {
-      :held | :blocked => {}
+      :held | :waiting_for_place => {}
       :started | :resumed => on_heat[id] -= prompt.at
       :paused => on_heat[id] += prompt.at
       :canceled => endings[id] += 1
@@ -377,10 +377,10 @@ fn TestKitchen.check_starts(self, before: [Timer]) {
   }
 
   longest = unfinished.map(((_, needed)) => needed).max() else 0s
-  is_waiting = unfinished.any(((id, needed)) => all[id].is_paused and needed == longest)
+  is_stalled = unfinished.any(((id, needed)) => all[id].is_paused and needed == longest)
   for (id, needed) in unfinished {
     if before.get(id) is some(was) and not was.is_unstarted() { continue }
-    expect (all[id].phase is :running) == (needed == longest and not is_waiting)
+    expect (all[id].phase is :running) == (needed == longest and not is_stalled)
   }
 }
 

@@ -39,7 +39,7 @@ pub fn Judge.lateness(edit self, shown: Duration, prompt: Prompt) -> Duration {
 }
 
 fn sets_pace(prompt: Prompt) -> Bool {
-  prompt.news is :timer(_, :started | :resumed | :blocked, _) | :notice(:queued(_, _))
+  prompt.news is :timer(_, :started | :resumed | :waiting_for_place, _) | :notice(:queued(_, _))
 }
 
 fn Judge.due(self, prompt: Prompt) -> Duration {
@@ -69,7 +69,7 @@ fn Judge.end_of(self, id: TimerId) -> Duration {
 fn Judge.follow_timer(edit self, shown: Duration, prompt: Prompt) {
   :timer(id, change, task) = prompt.news else return
   match change {
-    :held | :blocked => {}
+    :held | :waiting_for_place => {}
     :started => @countdowns[id] = :ends_at(shown + task.length)
     :paused => @countdowns[id] = :left(@end_of(id) - shown)
     :resumed => {

@@ -46,7 +46,7 @@ test "a start counts from its table's wait, so an earlier failover isn't charged
   var judge = Judge.new([0s])
   _ = judge.lateness(0s, answer(0s, 0))
   _ = judge.lateness(0s, timer(0s, 0, :started))
-  expect judge.lateness(23s, timer(20s, 1, :blocked)) == 3s
+  expect judge.lateness(23s, timer(20s, 1, :waiting_for_place)) == 3s
   expect judge.lateness(44s, timer(40s, 1, :started)) == 1s
 }
 

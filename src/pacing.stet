@@ -1,7 +1,7 @@
 // Proves that the scheduler keeps a table's dishes in step. Nothing here is compiled.
 part of ticket
 
-// A stage's lead, or nothing once it's over.
+// A stage's time to go, or nothing once it's over.
 spec fn Stage.time_left(self, timers: [Timer]) -> Duration {
   if timers.get(@id) is some(timer) and not timer.is_over() { timer.left + @following } else { 0s }
 }
@@ -65,7 +65,7 @@ pub spec fn Ticket.is_under_way(self, timers: [Timer]) -> Bool {
 // One of the table's steps has found its station full, and hasn't started since.
 pub spec fn has_to_wait(timers: [Timer], table_name: Str) -> Bool {
   any timer in timers {
-    timer.task.table_name == table_name and timer.phase is :blocked
+    timer.task.table_name == table_name and timer.phase is :waiting_for_place
   }
 }
 
@@ -190,7 +190,7 @@ pub proof fn no_dish_is_early(open: Ticket, earlier: [Timer], timers: [Timer], i
 }
 
 spec fn Stage.is_overdue(self, timers: [Timer], time: Duration) -> Bool {
-  timers.get(@id) is some(timer) and timer.phase is :waiting | :held and @time_left(timers) == time
+  timers.get(@id) is some(timer) and timer.phase is :pending | :held and @time_left(timers) == time
 }
 
 // Some of this table's steps have been held or started, and only those that are due have started.
@@ -282,7 +282,7 @@ spec fn is_covered(stages: [Stage], timers: [Timer], longest: Duration?) -> Bool
 }
 
 spec fn is_new(timer: Timer) -> Bool {
-  timer.phase is :waiting and not timer.is_paused and timer.left == timer.task.length
+  timer.phase is :pending and not timer.is_paused and timer.left == timer.task.length
 }
 
 // None of its steps is cooking or cooked.

@@ -14,7 +14,7 @@ pub data Task {
   station: Station? = none,
 }
 
-pub type Change = held | blocked | started | paused | resumed | expired | canceled
+pub type Change = held | waiting_for_place | started | paused | resumed | expired | canceled
 
 pub table Refusal | reason: Str {
   no_open_order   | "the table has no open order"
@@ -53,8 +53,8 @@ pub fn Prompt.answers(self) -> Size? {
 // Returns the words that the cooks see.
 pub fn Prompt.wording(self) -> Text {
   match @news {
-    :timer(_, :blocked, task) if task.station is some(station) =>
-      "{task.dish}: {verb(:blocked)} {task.step} for {station.name}"
+    :timer(_, :waiting_for_place, task) if task.station is some(station) =>
+      "{task.dish}: {verb(:waiting_for_place)} {task.step} for {station.name}"
     :timer(_, change, task) => "{task.dish}: {verb(change)} {task.step}"
     :notice(:accepted(request, dishes)) => match request.action {
       :order(_) => "ordered {dishes.join(", ")}"
@@ -70,13 +70,13 @@ pub fn Prompt.wording(self) -> Text {
 }
 
 table verb(change: Change) -> Str {
-  :held     => "hold"
-  :blocked  => "wait"
-  :started  => "start"
-  :paused   => "pause"
-  :resumed  => "resume"
-  :expired  => "finish"
-  :canceled => "drop"
+  :held              => "hold"
+  :waiting_for_place => "wait"
+  :started           => "start"
+  :paused            => "pause"
+  :resumed           => "resume"
+  :expired           => "finish"
+  :canceled          => "drop"
 }
 
 table past_tense(control: Control) -> Str {

@@ -138,7 +138,7 @@ test "once a rushed table is served, its next order isn't rushed" {
 }
 
 fn is_scheduling(prompt: Prompt) -> Bool {
-  prompt.news is :timer(_, :started | :held | :blocked, _) | :notice(:queued(_, _))
+  prompt.news is :timer(_, :started | :held | :waiting_for_place, _) | :notice(:queued(_, _))
 }
 
 test "whatever the staff ask, the starts, holds, waits and bookings are the model's" (seed: u64) {
@@ -172,7 +172,7 @@ fn TestKitchen.has_begun(self, table_name: Str) -> Bool {
 fn TestKitchen.cooking(self, table_name: Str) -> List<Text> {
   prompts = @board().timeline.filter(prompt => {
     prompt.table_name() == table_name
-      and prompt.news is :timer(_, :started | :blocked | :expired, _)
+      and prompt.news is :timer(_, :started | :waiting_for_place | :expired, _)
   })
 
   prompts.map(prompt => "{prompt.at - prompts[0].at} {prompt.wording()}")

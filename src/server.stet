@@ -8,10 +8,8 @@ import ./stopwatch { Stopwatch, time_between }
 import ./timekeeper { ClockReport, Timekeeper }
 import ./timers { extends }
 
-// A leader adds nothing while this many entries are uncommitted, beyond the ticks in the network's
-// shortest round trip. Otherwise one that was cut off could pile up minutes of ticks, and a step
-// would start and expire as they were committed at once.
-const longest_backlog = 10
+// A leader may have this many entries uncommitted, beyond the ticks in the shortest round trip.
+const spare_backlog = 10
 
 // The kitchen is saved after this many entries or more, so that a restart needn't replay them all.
 const shortest_checkpoint_interval = 600
@@ -56,6 +54,10 @@ pub data Setup {
   cluster_size: Size,
   shortest_round_trip: Duration = 0s,  // No commit can be quicker than this.
 }
+
+// A leader adds nothing while this many entries are uncommitted. Otherwise one that was cut off
+// could pile up minutes of ticks, and a step would start and expire as they were committed at once.
+fn Setup.longest_backlog(self) -> Int { @shortest_round_trip / tick + spare_backlog }
 
 // What survives a crash.
 pub type Disk { saved: Saved<Command>, checkpoint: Replica, boots: Size = 0 }
@@ -242,7 +244,7 @@ fn Server.has_request(self, number: Size) -> Bool {
 
 fn Server.can_append(self) -> Bool {
   uncommitted = @node.saved.log.size - @node.committed
-  @node.is_leader() and uncommitted < longest_backlog + @setup.shortest_round_trip / tick
+  @node.is_leader() and uncommitted < @setup.longest_backlog()
 }
 
 fn apply_committed(node: Node<Command>, edit replica: Replica, edit checkpoint: Replica) {

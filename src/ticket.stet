@@ -1,8 +1,8 @@
 // One table's dishes, and the scheduler that makes them finish together.
 //
-// A step's *lead* is how long its dish still needs from that step on. The longest lead at a table
-// is how long the table still needs, so each step is held until its own lead is the longest. No
-// start time is ever stored, and so nothing has to be planned again when an order changes.
+// A step's *time to go* is how long its dish still needs from that step on. The longest at a table
+// is how long the table still needs, so each step is held until its own is the longest. No start
+// time is ever stored, and so nothing has to be planned again when an order changes.
 part pacing
 
 import ./prompts { Refusal, Task, TimerId }
@@ -296,12 +296,12 @@ pub fn Ticket.serve(self, edit board: Board) {
   board.announce(:ready(@table_name, cooked.map(dish => dish.name)))
 }
 
-fn Stage.lead(self, board: Board) -> Duration { board.timers[@id].left + @following }
+fn Stage.time_to_go(self, board: Board) -> Duration { board.timers[@id].left + @following }
 
-// The longest lead of the steps that aren't over, and of those that are paused.
-data Leads { longest: Duration?, longest_paused: Duration? }
+// The longest time to go of the steps that aren't over, and of those that are paused.
+data TimesToGo { longest: Duration?, longest_paused: Duration? }
 
-fn Ticket.leads(self, board: Board) -> Leads {
+fn Ticket.times_to_go(self, board: Board) -> TimesToGo {
   proved require @is_on(board.timers)
   claim (result.longest is none)
     == every id, timer in board.timers { not @has(id) or timer.is_over() }
@@ -319,14 +319,14 @@ fn Ticket.leads(self, board: Board) -> Leads {
 
       timer = board.timers[stage.id]
       if timer.is_over() { continue }
-      longest = max(longest else 0s, stage.lead(board))
+      longest = max(longest else 0s, stage.time_to_go(board))
       if timer.is_paused {
-        longest_paused = max(longest_paused else 0s, stage.lead(board))
+        longest_paused = max(longest_paused else 0s, stage.time_to_go(board))
       }
     }
   }
 
-  Leads { longest, longest_paused }
+  TimesToGo { longest, longest_paused }
 }
 
 pub fn Ticket.has_paused_dish(self, board: Board) -> Bool {
@@ -344,12 +344,13 @@ pub fn Ticket.is_over(self, board: Board) -> Bool {
   @dishes.all(dish => dish.is_over(board))
 }
 
-// All that the scheduler does to a timer is to hold, block or start it, if it isn't paused.
+// All that the scheduler does to a timer is to hold it, start it or have it wait, if it isn't
+// paused.
 pub spec fn is_scheduled(now: Timer, was: Timer) -> Bool {
   now == was
     or (was.is_unstarted()
       and not was.is_paused
-      and now.phase is :held | :blocked | :running
+      and now.phase is :held | :waiting_for_place | :running
       and now == Timer { ..was, phase: now.phase })
 }
 
@@ -372,11 +373,11 @@ pub inline fn Ticket.schedule(self, edit board: Board) {
     scheduling_keeps_in_step(self, earlier, board.timers)
   }
 
-  leads = @leads(board)
-  longest = leads.longest else return
+  times = @times_to_go(board)
+  longest = times.longest else return
 
   // While the table waits for a paused dish, anything that started would get ahead of it.
-  is_stalled = leads.longest_paused == longest
+  is_stalled = times.longest_paused == longest
   spec in_step = @is_in_step(earlier)
   for d, dish in @dishes {
     invariant @is_partly_scheduled(board.timers, earlier)
@@ -407,8 +408,8 @@ pub inline fn Ticket.schedule(self, edit board: Board) {
       }
 
       if not board.can_start(stage.id) { continue }
-      is_due = stage.lead(board) == longest and not is_stalled
-      if is_due { board.start(stage.id) } else { board.hold(stage.id) }
+      is_due = stage.time_to_go(board) == longest and not is_stalled
+      if is_due { board.start_or_wait(stage.id) } else { board.hold(stage.id) }
     }
   }
 }
@@ -449,7 +450,7 @@ pub fn Ticket.time_to_next_change(self, board: Board) -> Duration? {
       timer = board.timers[stage.id]
       if timer.phase is not :running or timer.is_paused { continue }
       soonest = min(soonest else timer.left, timer.left)
-      pace = max(pace, stage.lead(board))
+      pace = max(pace, stage.time_to_go(board))
     }
   }
 
@@ -457,8 +458,8 @@ pub fn Ticket.time_to_next_change(self, board: Board) -> Duration? {
   var wait = try soonest
   for dish in @dishes {
     for stage in dish.stages {
-      lead = stage.lead(board)
-      if board.timers[stage.id].is_unstarted() and lead < pace { wait = min(wait, pace - lead) }
+      to_go = stage.time_to_go(board)
+      if board.timers[stage.id].is_unstarted() and to_go < pace { wait = min(wait, pace - to_go) }
     }
   }
 
@@ -478,7 +479,7 @@ pub fn Ticket.copy_rest(self, board: Board, edit other: Board) -> Ticket {
     _ = rest.add(edit other, Recipe { name: dish.recipe_name, steps })
     for i, id in ids {
       // allow(slow-guard): it loops over a running step's unfinished needs, and there are none.
-      if board.timers[id].phase is :running { other.start(first + i) }
+      if board.timers[id].phase is :running { other.start_or_wait(first + i) }
       other.set_paused(first + i, board.timers[id].is_paused)
     }
   }

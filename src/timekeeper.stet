@@ -16,8 +16,8 @@ const longest_delay = 1s
 
 // Any more is forgotten, or a clock that had been bad for an hour would be misjudged for an hour.
 // A lag has room for a delayed report too, as a fast leader gains whatever it forgets of one.
-const largest_lead = 2s
-const largest_lag = largest_lead + longest_delay
+const largest_gain = 2s
+const largest_lag = largest_gain + longest_delay
 
 // No stopwatch measures more than five times the true time, even if its clock keeps being set. So
 // one that's slower than the leader's by more than this factor is surely bad, and has no say.
@@ -29,8 +29,8 @@ const reports_when_stuck = 5
 // `uptime` is the time that the sender has measured since it started for the `boot`th time.
 pub data ClockReport { from: ServerId, to: ServerId, boot: Size, uptime: Duration }
 
-// `lead` is how much more time a follower has measured than its leader has counted.
-data Witness { latest: ClockReport, heard_at: Duration, lead: Duration = 0s }
+// `gain` is how much more time a follower has measured than its leader has counted.
+data Witness { latest: ClockReport, heard_at: Duration, gain: Duration = 0s }
 
 pub type Timekeeper {
   id: ServerId,
@@ -65,13 +65,13 @@ pub fn Timekeeper.hear(edit self, report: ClockReport) {
   }
 
   verdict = @witnesses.get(report.from).map(was => was.judge(report, @uptime)) else :start_afresh
-  lead = match verdict {
+  gain = match verdict {
     :ignore | :put_off => return
-    :count(lead) => lead
+    :count(gain) => gain
     :start_afresh => 0s
   }
 
-  @witnesses[report.from] = Witness { latest: report, heard_at: @uptime, lead }
+  @witnesses[report.from] = Witness { latest: report, heard_at: @uptime, gain }
   @reports_this_tick.increment(report.from)
 }
 
@@ -79,7 +79,7 @@ pub fn Timekeeper.hear(edit self, report: ClockReport) {
 type Verdict =
   | ignore                 // It was repeated or overtaken.
   | put_off                // A later one will tell if it was delayed, or its clock has no say.
-  | count(lead: Duration)  // It says how far ahead its sender is now.
+  | count(gain: Duration)  // It says how far ahead its sender is now.
   | start_afresh           // Its sender is new, has restarted or has no say.
 
 // `now` is the leader's uptime.
@@ -88,7 +88,7 @@ fn Witness.judge(self, report: ClockReport, now: Duration) -> Verdict {
   if report.boot != @latest.boot { return :start_afresh }
   theirs = report.uptime - @latest.uptime
   ours = now - @heard_at
-  if is_credible(theirs, ours) { return :count(remembered(@lead + theirs - ours)) }
+  if is_credible(theirs, ours) { return :count(remembered(@gain + theirs - ours)) }
   if is_credible(theirs + longest_delay, ours) { :put_off } else { :start_afresh }
 }
 
@@ -100,13 +100,13 @@ pub fn Timekeeper.is_stuck(self) -> Bool {
   @reports_this_tick.any((_, reports) => reports >= reports_when_stuck)
 }
 
-fn remembered(lead: Duration) -> Duration { lead.clamp(-largest_lag, largest_lead) }
+fn remembered(gain: Duration) -> Duration { gain.clamp(-largest_lag, largest_gain) }
 
 // Returns how much time to count for a lap of this server's own clock.
 pub fn Timekeeper.corrected(self, lap: Duration) -> Duration {
   // It takes a majority of all the servers, and not just of those that are up, to overrule it.
-  spec ahead = @witnesses.count((_, witness) => witness.lead > 500ms)
-  spec behind = @witnesses.count((_, witness) => witness.lead < -500ms)
+  spec ahead = @witnesses.count((_, witness) => witness.gain > 500ms)
+  spec behind = @witnesses.count((_, witness) => witness.gain < -500ms)
   claim if 0s <= lap <= 100ms {
     0s <= result <= 100ms
       and (result <= lap or 2 * ahead > @cluster_size)
@@ -114,8 +114,8 @@ pub fn Timekeeper.corrected(self, lap: Duration) -> Duration {
   }
 
   half = @cluster_size / 2
-  if @witnesses.count((_, witness) => witness.lead > slack) > half { return longest_lap }
-  if @witnesses.count((_, witness) => witness.lead < -slack) > half { return 0s }
+  if @witnesses.count((_, witness) => witness.gain > slack) > half { return longest_lap }
+  if @witnesses.count((_, witness) => witness.gain < -slack) > half { return 0s }
   lap
 }
 
@@ -136,7 +136,7 @@ pub fn Timekeeper.count(edit self, lap: Duration, is_leader: Bool) -> Duration {
   @leader = none
   counted = @corrected(lap)
   if counted != lap {
-    for _, edit witness in @witnesses { witness.lead = remembered(witness.lead + lap - counted) }
+    for _, edit witness in @witnesses { witness.gain = remembered(witness.gain + lap - counted) }
   }
 
   @part_tick += counted
@@ -152,6 +152,6 @@ pub fn Timekeeper.count(edit self, lap: Duration, is_leader: Bool) -> Duration {
 // back for it as well. It makes no follower seem ahead, since lost time isn't made up.
 pub fn Timekeeper.discount(edit self, lost: Duration) {
   for _, edit witness in @witnesses {
-    if witness.lead < 0s { witness.lead = min(witness.lead + lost, 0s) }
+    if witness.gain < 0s { witness.gain = min(witness.gain + lost, 0s) }
   }
 }

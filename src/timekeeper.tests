@@ -121,7 +121,7 @@ test "a report that was repeated or overtaken changes nothing" {
 // The witness was 300ms ahead at its last report, of 10s, which the leader heard at 20s.
 fn verdict_on(boot: Size, uptime: Duration, now: Duration) -> Verdict {
   latest = ClockReport { from: 1, to: 0, boot: 1, uptime: 10s }
-  witness = Witness { latest, heard_at: 20s, lead: 300ms }
+  witness = Witness { latest, heard_at: 20s, gain: 300ms }
   witness.judge(ClockReport { ..latest, boot, uptime }, now)
 }
 

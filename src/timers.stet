@@ -4,19 +4,23 @@
 import ./prompts { Change, Notice, Prompt, Task, TimerId }
 import ./requests { Station }
 
-// A waiting timer becomes held when the steps it needs are done, but it's too early to start. It's
-// blocked from when it's first due and finds its station full, until it starts.
-pub type Phase = waiting | held | blocked | running | expired | canceled
+pub type Phase =
+  | pending            // The cooks haven't been told of it yet.
+  | held               // The steps that it needs are done, but it's too early to start.
+  | waiting_for_place  // It came due and found its station full, and hasn't started since.
+  | running
+  | expired
+  | canceled
 
 pub data Timer {
   task: Task,
   needs: List<TimerId>,
   left: Duration,
-  phase: Phase = :waiting,
+  phase: Phase = :pending,
   is_paused: Bool = false,
 }
 
-pub fn Timer.is_unstarted(self) -> Bool { @phase is :waiting | :held | :blocked }
+pub fn Timer.is_unstarted(self) -> Bool { @phase is :pending | :held | :waiting_for_place }
 pub fn Timer.is_over(self) -> Bool { @phase is :expired | :canceled }
 
 spec fn tells(prompt: Prompt, id: Int, change: Change) -> Bool {
@@ -148,7 +152,7 @@ pub type Board {
     (@places_taken.get(station) else 0) == steps_on(station, @timers)
   }
   claim every timer in @timers {
-    timer.phase is not :blocked or timer.task.station is not none
+    timer.phase is not :waiting_for_place or timer.task.station is not none
   }
 
   claim every id in @running { id < @timers.size }
@@ -181,8 +185,8 @@ pub fn Board.can_start(self, id: TimerId) -> Bool {
     and timer.needs.all(need => @timers[need].phase is :expired)
 }
 
-// If the step's station is full, this tells the cooks instead, once, that it has to wait.
-pub fn Board.start(edit self, id: TimerId) {
+// Starts the step, or if its station is full, tells the cooks once that it has to wait.
+pub fn Board.start_or_wait(edit self, id: TimerId) {
   require @can_start(id)
   claim @now == old @now
 
@@ -191,15 +195,15 @@ pub fn Board.start(edit self, id: TimerId) {
     was.task.station is some(station) and steps_on(station, old @timers) >= station.places
   claim @timers == (old @timers).with_item_at(id, Timer {
     ..was,
-    phase: if is_full { :blocked } else { :running },
+    phase: if is_full { :waiting_for_place } else { :running },
   })
 
   if @timers[id].task.station is some(station) {
     taken = @places_taken.get(station) else 0
     if taken == station.places {
-      if @timers[id].phase is :blocked { return }
-      @timers[id].phase = :blocked
-      @timeline.push(Prompt { at: @now, news: :timer(id, :blocked, @timers[id].task) })
+      if @timers[id].phase is :waiting_for_place { return }
+      @timers[id].phase = :waiting_for_place
+      @timeline.push(Prompt { at: @now, news: :timer(id, :waiting_for_place, @timers[id].task) })
       return
     }
 
@@ -217,10 +221,10 @@ pub fn Board.hold(edit self, id: TimerId) {
   claim @now == old @now
   claim @timers == (old @timers).with_item_at(
     id,
-    if was.phase is :waiting { Timer { ..was, phase: :held } } else { was },
+    if was.phase is :pending { Timer { ..was, phase: :held } } else { was },
   )
 
-  if @timers[id].phase is not :waiting { return }
+  if @timers[id].phase is not :pending { return }
   @timers[id].phase = :held
   @timeline.push(Prompt { at: @now, news: :timer(id, :held, @timers[id].task) })
 }

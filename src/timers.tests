@@ -11,7 +11,7 @@ fn Board.told(self) -> List<Text> { @timeline.map(prompt => "{prompt.at} {prompt
 test "a timer expires once, when its time is used up" {
   var board = steak()
   board.advance(3s)
-  board.start(0)
+  board.start_or_wait(0)
   board.advance(9900ms)
   expect board.told() == ["3s steak: start sear"]
   board.advance(100ms)
@@ -22,7 +22,7 @@ test "a timer expires once, when its time is used up" {
 test "a step can start only after the step it needs, and only once" {
   var board = steak()
   expect board.can_start(0) and not board.can_start(1)
-  board.start(0)
+  board.start_or_wait(0)
   expect not board.can_start(0) and not board.can_start(1)
   board.advance(10s)
   expect not board.can_start(0) and board.can_start(1)
@@ -33,7 +33,7 @@ test "a hold is announced once" {
   board.hold(0)
   board.hold(0)
   board.advance(1m)
-  board.start(0)
+  board.start_or_wait(0)
   board.hold(0)
   expect board.told() == ["0s steak: hold sear", "60s steak: start sear"]
 }

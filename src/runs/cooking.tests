@@ -78,7 +78,7 @@ fn check_as_a_cook(history: History) {
     }
 
     match change {
-      :held | :blocked => {}
+      :held | :waiting_for_place => {}
       :started | :resumed => on_heat.get_or_insert(id, 0s) -= at
       :paused => on_heat.get_or_insert(id, 0s) += at
       :canceled => ended.add(id)
@@ -136,7 +136,7 @@ fn check_places(history: History) {
         expect not is_full
         cooking[id] = station
       }
-      :blocked => expect is_full
+      :waiting_for_place => expect is_full
       :expired | :canceled => { _ = cooking.swap_remove(id) }
       :held | :paused | :resumed => {}
     }
