@@ -335,6 +335,10 @@ fn Kitchen.schedule(edit self, rebooked: Changes?) {
       not @queue.has(name) or other.is_unstarted(@board.timers)
     }
 
+    invariant has_served or every name, other in @open_tickets {
+      _rest.has(name) or any id, was in earlier { other.has(id) and not was.is_over() }
+    }
+
     spec before = @board.timers
     if open.is_over(@board) {
       open.serve(edit @board)
@@ -358,5 +362,17 @@ fn Kitchen.schedule(edit self, rebooked: Changes?) {
     }
   }
 
-  if has_served { @open_tickets.retain((_, open) => not open.is_over(@board)) }
+  if has_served { @close_finished_tickets() }
+}
+
+fn Kitchen.close_finished_tickets(edit self) {
+  claim identical(self, Kitchen { ..old self, open_tickets: @open_tickets })
+  claim every name: Text {
+    @open_tickets.get(name) == match (old @open_tickets).get(name) {
+      some(open) if any id, timer in @board.timers { open.has(id) and not timer.is_over() } => open
+      else => none
+    }
+  }
+
+  @open_tickets.retain((_, open) => not open.is_over(@board))
 }

@@ -290,8 +290,12 @@ pub fn Ticket.call_off(edit self, edit board: Board) {
   @dishes.clear()
 }
 
-// Call this once every step is over. It leaves out the dishes that were canceled.
+// Tells the cooks which dishes to take to the table, which leaves out any that were canceled.
 pub fn Ticket.serve(self, edit board: Board) {
+  proved require @is_on(board.timers) and @is_over(board)
+  claim board.now == old board.now and extends(board.timeline, old board.timeline)
+  claim board.timers == old board.timers and @is_under_way(board.timers)
+
   cooked = @dishes.filter(dish => dish.is_cooked(board))
   board.announce(:ready(@table_name, cooked.map(dish => dish.name)))
 }
