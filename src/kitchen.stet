@@ -318,7 +318,6 @@ fn Kitchen.schedule(edit self, rebooked: Changes?) {
 
   var has_served = false
   for _, open in @open_tickets {
-    invariant @board.timers.size == earlier.size
     invariant every id, was in earlier { is_scheduled(@board.timers[id], was) }
     invariant every name, other in @open_tickets {
       if other.is_in_step(earlier) {

@@ -137,8 +137,6 @@ proof fn tick_keeps_dish_due(dish: Dish, board: Board, timers: [Timer], time: Du
     if earlier[stage.id].phase is :running and time > tick {
       any next in dish.stages { next.time_left(timers) == time - tick }
     }
-  } by {
-    if earlier[stage.id].left != tick { prove stage.time_left(timers) == time - tick }
   }
 }
 

@@ -104,9 +104,6 @@ pub proof fn logs_stay_sound<C>(run: Run<C>, now: State<C>, heard: Message<C>?) 
   }
 
   prove now.term >= run.states[now.id].term
-  prove every mark: Mark {
-    if holds(now.log, mark) { holds(next.log(mark.term), mark) }
-  }
 }
 
 proof fn was_viable<C>(run: Run<C>, now: State<C>, heard: Message<C>?, mark: Mark) {
@@ -162,6 +159,8 @@ proof fn winner_holds<C>(run: Run<C>, id: ServerId, mark: Mark) {
   claim holds(state.log, mark)
 
   term = state.term
+
+  // Two majorities overlap, so one of its voters is among those that may store the entry.
   counts_overlap(
     range_list(0, run.states.size),
     server => run.voted(server, term, id),

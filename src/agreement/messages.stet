@@ -17,15 +17,6 @@ pub proof fn stays_truthful<C>(
   term_logs_grow(run, now, heard)
   if message.body is :append(_, _, committed) {
     stays_final(run, now, heard, run.log(message.term), committed, message.term)
-    still_final(
-      run.then(now),
-      run.log(message.term),
-      committed,
-      message.term,
-      run.then(now).log(message.term),
-      committed,
-      message.term,
-    )
   }
 }
 
@@ -44,10 +35,6 @@ proof fn new_message_is_truthful<C>(
       and request.body is :append(_, entries, _) {
     follower_agrees(run, now.id, request, entries.size)
   } else {
-    if message.body is :append(_, _, committed) {
-      prove run.is_final(now.log, now.committed, now.term)
-    }
-
     stays_truthful(run, now, heard, message)
   }
 }
