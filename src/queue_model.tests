@@ -1,5 +1,5 @@
-// A slow, plain kitchen that's written from the rules in NOTES.md, and counts in whole seconds. It
-// shares no scheduling with the real one.
+// A slow, plain kitchen that's written from the rules in README.md and NOTES.md, and counts in
+// whole seconds. It shares no scheduling with the real one.
 import ./requests { Action, Control, Recipe, Station }
 
 type State = unstarted | running | finished | dropped

@@ -1,5 +1,5 @@
 #!/bin/sh
-# Runs the built program, $PROGRAM, on the scenarios that README.md shows.
+# Runs the built program, $PROGRAM, on the further scenarios that README.md suggests.
 set -eu
 scenarios=$(dirname "$0")/../scenarios
 
